@@ -1,0 +1,20 @@
+# Notes
+
+## Open questions
+- **Which variables are irrelevant?** Cases that don't matter can make either of two variables
+  unnecessary, but not both. So the list has the variables that the returned rule doesn't use, all
+  of which can be ignored together.
+- **What if a table gives a case a result, and also marks it as not mattering?** The result stands.
+  That can cost a longer rule, where the other reading could silently lose a case.
+- **What about a case that a table leaves out?** The table is refused, unless it says what the
+  unlisted cases give. Guessing "false" or "doesn't matter" could each give a wrong rule.
+
+## Rules that must always hold
+1. My new rule gives the same answer as my formula or table, in every case that matters.
+2. I can't drop a term from it without changing a case that matters.
+3. I can't drop a variable from one of its terms without changing a case that matters.
+4. If I give a case as both true and false, I'm refused and shown such a case. A table that's
+   well formed, complete and free of contradictions is never refused.
+5. A variable that's listed as irrelevant never affects my new rule, and every variable that the
+   rule doesn't use is listed.
+6. If I'm told that my rule is the shortest, no rule of that form is shorter.
