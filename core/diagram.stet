@@ -1,0 +1,276 @@
+// Sets of cases, stored as a reduced, ordered binary decision diagram. A set's size in memory
+// depends on how intricate it is and not on how many cases it has, so a condition over a hundred
+// variables is usually no harder than one over ten.
+
+import ./terms { Literal, matches, value_in }
+
+// A set of cases, as the position of its top node in a Diagram.
+pub type Cases = u32
+
+pub const no_cases: Cases = 0
+pub const all_cases: Cases = 1
+
+// A set that's split by the first variable that it depends on.
+pub data Node { variable: Size, if_false: Cases, if_true: Cases }
+
+// A call of `choose`, and what it returned.
+data Choice { test: Cases, inside: Cases, outside: Cases, answer: Cases }
+
+const blank_choice = Choice { test: 0, inside: 0, outside: 0, answer: 0 }
+
+// Nodes are only ever added, so a set keeps its meaning for as long as its diagram lasts.
+pub type Diagram {
+  pub readonly variable_count: Size,
+  pub readonly nodes: List<Node>,
+  positions: Map<Node, Cases>,
+  cache: List<Choice>,
+}
+  claim is_ordered(@nodes, @variable_count)
+  claim every node, set in @positions { 2 <= set < @nodes.size and @nodes[set] == node }
+  claim @cache.size > 0 and every choice in @cache { is_right(@nodes, choice) }
+
+pub fn Diagram.new(variable_count: Size) -> Diagram {
+  claim result.variable_count == variable_count
+
+  leaves = [no_cases, all_cases].map(set => {
+    Node { variable: variable_count, if_false: set, if_true: set }
+  })
+
+  Diagram { variable_count, nodes: leaves, positions: Map(), cache: List.filled(64, blank_choice) }
+}
+
+// Returns the cases in which a literal holds.
+pub fn Diagram.of_literal(edit self, literal: Literal) -> Cases {
+  require literal.variable < @variable_count
+  claim @extends(old self) and @knows(result)
+  claim every case: [Bool] {
+    @has(result, case) == (value_in(case, literal.variable) == literal.value)
+  }
+
+  (if_false, if_true) = if literal.value { (no_cases, all_cases) } else { (all_cases, no_cases) }
+  @join(Node { variable: literal.variable, if_false, if_true })
+}
+
+// Returns the cases that a term matches.
+pub fn Diagram.of_term(edit self, term: [Literal]) -> Cases {
+  claim @extends(old self) and @knows(result)
+  claim every case: [Bool] { @has(result, case) == matches(term, case) }
+
+  // Going backward through a sorted term puts each new node on top, which takes one step.
+  var set = all_cases
+  for at, literal in reverse term {
+    invariant @extends(old self) and @knows(set)
+    invariant every case: [Bool] { @has(set, case) == matches(term[at..], case) }
+
+    single = @of_literal(literal)
+    set = @intersection(single, set)
+  }
+
+  set
+}
+
+pub fn Diagram.intersection(edit self, a: Cases, b: Cases) -> Cases {
+  require a < @nodes.size, b < @nodes.size
+  claim @extends(old self) and @knows(result)
+  claim every case: [Bool] { @has(result, case) == (@has(a, case) and @has(b, case)) }
+
+  @choose(a, b, no_cases)
+}
+
+pub fn Diagram.union(edit self, a: Cases, b: Cases) -> Cases {
+  require a < @nodes.size, b < @nodes.size
+  claim @extends(old self) and @knows(result)
+  claim every case: [Bool] { @has(result, case) == (@has(a, case) or @has(b, case)) }
+
+  @choose(a, all_cases, b)
+}
+
+pub fn Diagram.difference(edit self, a: Cases, b: Cases) -> Cases {
+  require a < @nodes.size, b < @nodes.size
+  claim @extends(old self) and @knows(result)
+  claim every case: [Bool] { @has(result, case) == (@has(a, case) and not @has(b, case)) }
+
+  @choose(b, no_cases, a)
+}
+
+// Returns the set that's like `inside` within `test`, and like `outside` everywhere else.
+pub fn Diagram.choose(edit self, test: Cases, inside: Cases, outside: Cases) -> Cases {
+  require test < @nodes.size, inside < @nodes.size, outside < @nodes.size
+  claim @extends(old self)
+  claim is_right(@nodes, Choice { test, inside, outside, answer: result })
+  claim terminates
+  decreases test + inside + outside
+
+  if test == all_cases or inside == outside { return inside }
+  if test == no_cases { return outside }
+  if inside == all_cases and outside == no_cases { return test }
+
+  slot = hash(test, inside, outside) % @cache.size
+  seen = @cache[slot]
+  if seen.test == test and seen.inside == inside and seen.outside == outside { return seen.answer }
+
+  variable = min(@nodes[test].variable, min(@nodes[inside].variable, @nodes[outside].variable))
+  tests = @split(test, variable)
+  insides = @split(inside, variable)
+  outsides = @split(outside, variable)
+  if_false = @choose(tests.if_false, insides.if_false, outsides.if_false)
+  if_true = @choose(tests.if_true, insides.if_true, outsides.if_true)
+  answer = @join(Node { variable, if_false, if_true })
+  @remember(Choice { test, inside, outside, answer })
+  answer
+}
+
+// Splits a set by a variable, which mustn't come after the first one that the set depends on.
+pub fn Diagram.split(self, set: Cases, variable: Size) -> Node {
+  require set < @nodes.size, variable <= @nodes[set].variable
+
+  node = @nodes[set]
+  if node.variable == variable { node } else { Node { variable, if_false: set, if_true: set } }
+}
+
+// Returns one of a set's cases, with false for each variable that it's free to choose.
+pub fn Diagram.example(self, set: Cases) -> List<Bool> {
+  require set != no_cases, set < @nodes.size
+  claim result.size == @variable_count and @has(set, result)
+  claim terminates
+  decreases set
+
+  if set == all_cases { return List.filled(@variable_count, false) }
+  node = @nodes[set]
+  value = node.if_false == no_cases
+  rest = if value { node.if_true } else { node.if_false }
+  var case = @example(rest)
+  proof ignores_earlier(@nodes, @variable_count, rest, case, node.variable, value)
+  case[node.variable] = value
+  case
+}
+
+// The opposite of `split`. Equal sets get the same node, so they can be compared with `==`.
+fn Diagram.join(edit self, node: Node) -> Cases {
+  proved require is_above(@nodes, node, node.if_false) and is_above(@nodes, node, node.if_true)
+  claim @extends(old self) and @knows(result) and @nodes[result].variable >= node.variable
+  claim every case: [Bool] {
+    @has(result, case)
+      == @has(if value_in(case, node.variable) { node.if_true } else { node.if_false }, case)
+  }
+
+  if node.if_false == node.if_true { return node.if_true }
+  if @positions.get(node) is some(known) { return known }
+
+  set = Cases(@nodes.size)
+  proof adding_changes_nothing(@nodes, node)
+  @nodes.push(node)
+  @positions[node] = set
+  set
+}
+
+// The cache keeps one call for each slot, and grows in step with the diagram.
+fn Diagram.remember(edit self, choice: Choice) {
+  proved require is_right(@nodes, choice)
+  claim @nodes == old @nodes and @variable_count == old @variable_count
+
+  if @cache.size < @nodes.size { @cache.grow_to(2 * @nodes.size, blank_choice) }
+  slot = hash(choice.test, choice.inside, choice.outside) % @cache.size
+  @cache[slot] = choice
+}
+
+fn hash(a: Cases, b: Cases, c: Cases) -> Size {
+  multiplier: u64 = 0x9e37_79b9_7f4a_7c15
+  Size(((((u64(a) *% multiplier) +% u64(b)) *% multiplier +% u64(c)) *% multiplier) >> 24)
+}
+
+// The claims above are written in terms of these definitions.
+
+pub spec fn Diagram.has(self, set: Cases, case: [Bool]) -> Bool { leads_to_true(@nodes, set, case) }
+
+pub spec fn Diagram.knows(self, set: Cases) -> Bool { set < @nodes.size }
+
+// Every set of the earlier diagram is still here, and means the same.
+pub spec fn Diagram.extends(self, earlier: Diagram) -> Bool {
+  @variable_count == earlier.variable_count and keeps_sets(earlier.nodes, @nodes)
+}
+
+spec fn keeps_sets(before: [Node], after: [Node]) -> Bool {
+  before.size <= after.size
+    and (every at in 0..before.size { after[at] == before[at] })
+    and every set: Cases, case: [Bool] {
+      if set < before.size {
+        leads_to_true(after, set, case) == leads_to_true(before, set, case)
+      }
+    }
+}
+
+spec fn leads_to_true(nodes: [Node], set: Cases, case: [Bool]) -> Bool {
+  decreases set
+
+  if set < 2 or set >= nodes.size { return set == all_cases }
+  node = nodes[set]
+  next = if value_in(case, node.variable) { node.if_true } else { node.if_false }
+  next < set and leads_to_true(nodes, next, case)
+}
+
+spec fn is_above(nodes: [Node], node: Node, child: Cases) -> Bool {
+  child < nodes.size and node.variable < nodes[child].variable
+}
+
+// The two leaves come first. Every other node has two different children, which are older than it
+// is and test later variables.
+spec fn is_ordered(nodes: [Node], variable_count: Int) -> Bool {
+  nodes.size >= 2 and every at, node in nodes {
+    if at < 2 {
+      node.variable == variable_count
+    } else {
+      node.variable < variable_count
+        and node.if_false != node.if_true
+        and node.if_false < at
+        and node.if_true < at
+        and is_above(nodes, node, node.if_false)
+        and is_above(nodes, node, node.if_true)
+    }
+  }
+}
+
+spec fn is_right(nodes: [Node], choice: Choice) -> Bool {
+  Choice { test, inside, outside, answer } = choice
+  max(max(test, inside), max(outside, answer)) < nodes.size
+    and nodes[answer].variable
+      >= min(nodes[test].variable, min(nodes[inside].variable, nodes[outside].variable))
+    and every case: [Bool] {
+      leads_to_true(nodes, answer, case) == leads_to_true(
+        nodes,
+        if leads_to_true(nodes, test, case) { inside } else { outside },
+        case,
+      )
+    }
+}
+
+proof fn adding_changes_nothing(nodes: [Node], node: Node) {
+  claim keeps_sets(nodes, nodes + [node])
+
+  prove every set: Cases, case: [Bool] {
+    if set < nodes.size {
+      leads_to_true(nodes + [node], set, case) == leads_to_true(nodes, set, case)
+    }
+  } by {
+    adding_keeps_set(nodes, node, set, case)
+  }
+}
+
+proof fn adding_keeps_set(nodes: [Node], node: Node, set: Cases, case: [Bool]) {
+  require set < nodes.size
+  claim leads_to_true(nodes + [node], set, case) == leads_to_true(nodes, set, case)
+}
+
+proof fn ignores_earlier(
+  nodes: [Node],
+  variable_count: Int,
+  set: Cases,
+  case: [Bool],
+  variable: Size,
+  value: Bool,
+) {
+  require is_ordered(nodes, variable_count), set < nodes.size
+  require variable < nodes[set].variable, variable < case.size
+  claim leads_to_true(nodes, set, case.with_item_at(variable, value))
+    == leads_to_true(nodes, set, case)
+}

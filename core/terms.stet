@@ -1,0 +1,22 @@
+// Terms, and the cases that they match. A case is a list with a value for each variable.
+
+// Says that the variable at this position has this value.
+pub data Literal { variable: Size, value: Bool }
+
+Literal is Ordered
+
+// Matches the cases in which all of its literals hold.
+pub type Term = List<Literal>
+
+// Counting the variables past a case's end as false spares the claims from mentioning its size.
+pub spec fn value_in(case: [Bool], variable: Int) -> Bool {
+  0 <= variable < case.size and case[variable]
+}
+
+pub spec fn matches(term: [Literal], case: [Bool]) -> Bool {
+  every literal in term { value_in(case, literal.variable) == literal.value }
+}
+
+pub spec fn covers(terms: [Term], case: [Bool]) -> Bool {
+  any term in terms { matches(term, case) }
+}
