@@ -10,6 +10,9 @@ pub type Cases = u32
 pub const no_cases: Cases = 0
 pub const all_cases: Cases = 1
 
+// A case is a list, and no list is longer than this.
+pub type VariableCount = Int where 0 <= it <= 1 << 48
+
 // A set that's split by the first variable that it depends on.
 pub data Node { variable: Size, if_false: Cases, if_true: Cases }
 
@@ -20,7 +23,7 @@ const blank_choice = Choice { test: 0, inside: 0, outside: 0, answer: 0 }
 
 // Nodes are only ever added, so a set keeps its meaning for as long as its diagram lasts.
 pub type Diagram {
-  pub readonly variable_count: Size,
+  pub readonly variable_count: VariableCount,
   pub readonly nodes: List<Node>,
   positions: Map<Node, Cases>,
   cache: List<Choice>,
@@ -29,7 +32,7 @@ pub type Diagram {
   claim every node, set in @positions { 2 <= set < @nodes.size and @nodes[set] == node }
   claim @cache.size > 0 and every choice in @cache { is_right(@nodes, choice) }
 
-pub fn Diagram.new(variable_count: Size) -> Diagram {
+pub fn Diagram.new(variable_count: VariableCount) -> Diagram {
   claim result.variable_count == variable_count
 
   leaves = [no_cases, all_cases].map(set => {
@@ -113,6 +116,8 @@ pub fn Diagram.choose(edit self, test: Cases, inside: Cases, outside: Cases) -> 
   tests = @split(test, variable)
   insides = @split(inside, variable)
   outsides = @split(outside, variable)
+
+  // allow(deep-input): Each level is for a later variable.
   if_false = @choose(tests.if_false, insides.if_false, outsides.if_false)
   if_true = @choose(tests.if_true, insides.if_true, outsides.if_true)
   answer = @join(Node { variable, if_false, if_true })
@@ -139,7 +144,7 @@ pub fn Diagram.example(self, set: Cases) -> List<Bool> {
   node = @nodes[set]
   value = node.if_false == no_cases
   rest = if value { node.if_true } else { node.if_false }
-  var case = @example(rest)
+  var case = @example(rest)  // allow(deep-input): Each level is for a later variable.
   proof ignores_earlier(@nodes, @variable_count, rest, case, node.variable, value)
   case[node.variable] = value
   case

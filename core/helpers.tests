@@ -49,3 +49,13 @@ pub fn members_of(diagram: Diagram, set: Cases) -> u64 {
 
   members
 }
+
+// Returns the mask of the cases that any of the terms matches.
+pub fn members_matching(terms: [Term], variable_count: Size) -> u64 {
+  var members: u64 = 0
+  for number, case in every_case(variable_count) {
+    if terms.any(term => term_matches(term, case)) { members |= u64(1) << number }
+  }
+
+  members
+}

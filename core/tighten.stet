@@ -1,0 +1,185 @@
+// Turns any list of terms into one that's right and has nothing to spare. Every rule passes through
+// here last, so the search that proposes the terms can only affect how short the rule is.
+
+import ./diagram { Cases, Diagram, no_cases }
+import ./terms { Literal, Term, covers, matches, value_in }
+
+// The cases that the terms have to match, and those that they mustn't. The rest don't matter.
+pub data Goal { wanted: Cases, unwanted: Cases }
+
+// Returns the terms with the shortest first.
+pub fn tighten(edit diagram: Diagram, goal: Goal, proposal: [Term]) -> List<Term> {
+  proved require is_possible(diagram, goal)
+  claim diagram.extends(old diagram)
+  claim covers_wanted(diagram, goal, result)
+  claim every term in result { is_broadest(diagram, goal.unwanted, term) }
+  claim every at in 0..result.size { is_needed(diagram, goal, result, at) }
+
+  var terms = complete(edit diagram, goal, proposal)
+  terms.sort_by(term => (term.size, term[..]))
+  drop_spare_terms(edit diagram, goal, terms)
+}
+
+// Broadens the proposal's valid terms, and adds one for each wanted case that's still left out.
+fn complete(edit diagram: Diagram, goal: Goal, proposal: [Term]) -> List<Term> {
+  proved require is_possible(diagram, goal)
+  claim diagram.extends(old diagram)
+  claim covers_wanted(diagram, goal, result)
+  claim every term in result { is_broadest(diagram, goal.unwanted, term) }
+
+  var terms = List<Term>(), left = goal.wanted, next: Size = 0
+  while left != no_cases {
+    invariant diagram.extends(old diagram) and diagram.knows(left)
+    invariant every term in terms { is_broadest(old diagram, goal.unwanted, term) }
+    invariant every case: [Bool] {
+      diagram.has(left, case) == ((old diagram).has(goal.wanted, case) and not covers(terms, case))
+    }
+
+    start = if next < proposal.size { proposal[next] } else { term_for(diagram.example(left)) }
+    next += 1
+    if not avoids(edit diagram, goal.unwanted, start) { continue }
+
+    term = broaden(edit diagram, goal.unwanted, start)
+    matched = diagram.of_term(term)
+    left = diagram.difference(left, matched)
+    terms.push(term)
+  }
+
+  terms
+}
+
+// Returns the term that matches just this case.
+pub fn term_for(case: [Bool]) -> Term {
+  List.filled_by(case.size, variable => Literal { variable, value: case[variable] })
+}
+
+// Drops literals from a term until dropping any other would let in an unwanted case.
+pub fn broaden(edit diagram: Diagram, unwanted: Cases, start: [Literal]) -> Term {
+  require unwanted < diagram.nodes.size
+  claim diagram.extends(old diagram)
+  claim if is_valid(old diagram, unwanted, start) { is_broadest(old diagram, unwanted, result) }
+
+  var term = copy start, at: Size = 0
+  while at < term.size {
+    invariant diagram.extends(old diagram)
+    invariant if is_valid(old diagram, unwanted, start) { is_valid(old diagram, unwanted, term) }
+    invariant at <= term.size
+    invariant every kept in 0..at { not is_valid(old diagram, unwanted, term.without(kept)) }
+    decreases term.size - at
+
+    var shorter = copy term
+    _ = shorter.remove(at)
+    if avoids(edit diagram, unwanted, shorter) { term = shorter } else { at += 1 }
+  }
+
+  term
+}
+
+fn avoids(edit diagram: Diagram, unwanted: Cases, term: [Literal]) -> Bool {
+  require unwanted < diagram.nodes.size
+  claim diagram.extends(old diagram)
+  claim result == is_valid(old diagram, unwanted, term)
+
+  matched = diagram.of_term(term)
+  overlap = diagram.intersection(matched, unwanted)
+  prove if overlap != no_cases { diagram.has(overlap, diagram.example(overlap)) }
+  overlap == no_cases
+}
+
+// Goes from the last term to the first, and drops each one whose wanted cases the others cover.
+fn drop_spare_terms(edit diagram: Diagram, goal: Goal, terms: [Term]) -> List<Term> {
+  proved require diagram.knows(goal.wanted) and covers_wanted(diagram, goal, terms)
+  claim diagram.extends(old diagram)
+  claim covers_wanted(old diagram, goal, result)
+  claim every term in result { terms.has(term) }
+  claim every at in 0..result.size { is_needed(old diagram, goal, result, at) }
+
+  firsts = first_covered(edit diagram, goal.wanted, terms)
+  spec before = diagram
+  var kept = List<Term>(), covered = no_cases
+  for at, term in reverse terms {
+    invariant diagram.extends(before) and diagram.knows(covered)
+    invariant every case: [Bool] { diagram.has(covered, case) == covers(kept, case) }
+    invariant covers_wanted(old diagram, goal, terms[..at] + kept)
+    invariant every each in kept { terms.has(each) }
+    invariant every k in 0..kept.size { is_needed(old diagram, goal, terms[..at] + kept, at + k) }
+
+    only_here = diagram.difference(firsts[at], covered)
+    if only_here == no_cases { continue }
+
+    prove diagram.has(only_here, diagram.example(only_here))
+    matched = diagram.of_term(term)
+    covered = diagram.union(covered, matched)
+    kept.insert(0, term)
+  }
+
+  kept
+}
+
+// Returns, for each term, the wanted cases that it matches and no earlier term does.
+fn first_covered(edit diagram: Diagram, wanted: Cases, terms: [Term]) -> List<Cases> {
+  require wanted < diagram.nodes.size
+  claim diagram.extends(old diagram) and result.size == terms.size
+  claim every at, set in result {
+    diagram.knows(set) and every case: [Bool] {
+      diagram.has(set, case) == ((old diagram).has(wanted, case) and is_first(terms, at, case))
+    }
+  }
+
+  var firsts = List<Cases>(), left = wanted
+  for at, term in terms {
+    invariant diagram.extends(old diagram) and diagram.knows(left) and firsts.size == at
+    invariant every case: [Bool] {
+      diagram.has(left, case) == ((old diagram).has(wanted, case) and not covers(terms[..at], case))
+    }
+
+    invariant every done, set in firsts {
+      diagram.knows(set) and every case: [Bool] {
+        diagram.has(set, case) == ((old diagram).has(wanted, case) and is_first(terms, done, case))
+      }
+    }
+
+    matched = diagram.of_term(term)
+    firsts.push(diagram.intersection(left, matched))
+    left = diagram.difference(left, matched)
+  }
+
+  firsts
+}
+
+// The claims above are written in terms of these definitions.
+
+pub spec fn is_possible(diagram: Diagram, goal: Goal) -> Bool {
+  diagram.knows(goal.wanted) and diagram.knows(goal.unwanted) and every case: [Bool] {
+    not (diagram.has(goal.wanted, case) and diagram.has(goal.unwanted, case))
+  }
+}
+
+pub spec fn covers_wanted(diagram: Diagram, goal: Goal, terms: [Term]) -> Bool {
+  every case: [Bool] {
+    if diagram.has(goal.wanted, case) { covers(terms, case) }
+  }
+}
+
+pub spec fn is_valid(diagram: Diagram, unwanted: Cases, term: [Literal]) -> Bool {
+  every case: [Bool] {
+    if matches(term, case) { not diagram.has(unwanted, case) }
+  }
+}
+
+pub spec fn is_broadest(diagram: Diagram, unwanted: Cases, term: [Literal]) -> Bool {
+  is_valid(diagram, unwanted, term)
+    and every at in 0..term.size { not is_valid(diagram, unwanted, term.without(at)) }
+}
+
+// Some wanted case is matched by the term at this position, and by no other.
+pub spec fn is_needed(diagram: Diagram, goal: Goal, terms: [Term], at: Int) -> Bool {
+  any case: [Bool] {
+    diagram.has(goal.wanted, case)
+      and every other, term in terms { matches(term, case) == (other == at) }
+  }
+}
+
+spec fn is_first(terms: [Term], at: Int, case: [Bool]) -> Bool {
+  0 <= at < terms.size and matches(terms[at], case) and not covers(terms[..at], case)
+}

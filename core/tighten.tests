@@ -1,0 +1,39 @@
+import ./helpers { members_matching, set_of, term_of }
+
+type Variable = Int where 0 <= it < 5
+
+fn tightened(variable_count: Size, wanted: u64, unwanted: u64, proposal: [Term]) -> List<Term> {
+  var diagram = Diagram.new(variable_count)
+  goal = Goal { wanted: set_of(edit diagram, wanted), unwanted: set_of(edit diagram, unwanted) }
+  tighten(edit diagram, goal, proposal)
+}
+
+test "a proposal is broadened, and loses its invalid and spare terms" {
+  // The first variable chooses between the other two, so "-11" is valid but not needed.
+  proposal = ["-11", "1--", "110", "0-1"].map(pattern => term_of(pattern))
+  expect tightened(3, 0b1101_1000, 0b0010_0111, proposal) == [term_of("0-1"), term_of("11-")]
+}
+
+test "a goal that never or always holds needs no literals" {
+  expect tightened(2, 0, 0b1111, [term_of("1")]).is_empty()
+  expect tightened(2, 0b0110, 0, []) == [term_of("--")]
+}
+
+test "any proposal ends up right, with nothing to spare" (
+  values: u32,
+  cares: u32,
+  junk: List<List<(Variable, Bool)>>,
+) {
+  wanted = u64(values & cares)
+  unwanted = u64(~values & cares)
+  proposal = junk.map(pairs => pairs.map(((variable, value)) => Literal { variable, value }))
+  terms = tightened(5, wanted, unwanted, proposal)
+  expect members_matching(terms, 5) & cares == wanted
+
+  for at, term in terms {
+    expect members_matching(terms[..at] + terms[at + 1..], 5) & wanted != wanted
+    for dropped in 0..term.size {
+      expect members_matching([term[..dropped] + term[dropped + 1..]], 5) & unwanted != 0
+    }
+  }
+}
