@@ -1,0 +1,155 @@
+// Conditions over named variables.
+
+import ./diagram { Cases, Diagram, all_cases, no_cases }
+import ./rule { Form, Rule, find_rule }
+import ./terms { Literal, value_in }
+import ./tighten { Goal }
+
+pub type Formula =
+  | constant(Bool)
+  | variable(Text)
+  | negation(Formula)
+  | all_of(List<Formula>)
+  | any_of(List<Formula>)
+  | same(Formula, Formula)
+
+// The rule's variables are those of both formulas, in the order of their first appearance.
+pub fn simplify(formula: Formula, dont_care: Formula, form: Form) -> Rule {
+  claim has_names(result.variables, formula) and has_names(result.variables, dont_care)
+  claim result.form == form
+  claim result.agrees_with(case => required(formula, dont_care, result.variables, case))
+  claim result.has_nothing_to_spare(case => required(formula, dont_care, result.variables, case))
+
+  var variables = List<Text>()
+  add_names(formula, edit variables)
+  add_names(dont_care, edit variables)
+
+  var diagram = Diagram.new(variables.size)
+  true_cases = cases_of(edit diagram, formula, variables)
+  ignored = cases_of(edit diagram, dont_care, variables)
+  relevant = diagram.difference(all_cases, ignored)
+  wanted = diagram.intersection(relevant, true_cases)
+  unwanted = diagram.difference(relevant, true_cases)
+  find_rule(diagram, Goal { wanted, unwanted }, variables, form)
+}
+
+fn add_names(formula: Formula, edit names: List<Text>) {
+  claim every name: Text {
+    names.has(name) == ((old names).has(name) or mentions(formula, name))
+  }
+
+  match formula {
+    :constant(_) => {}
+    :variable(name) => names.push_unique(name)
+    :negation(inner) => add_names(inner, edit names)
+    :all_of(parts) | :any_of(parts) => for at, part in parts {
+      invariant every name: Text {
+        names.has(name)
+          == ((old names).has(name) or any done in 0..at { mentions(parts[done], name) })
+      }
+
+      add_names(part, edit names)
+    }
+    :same(left, right) => {
+      add_names(left, edit names)
+      add_names(right, edit names)
+    }
+  }
+}
+
+// Returns the cases in which a formula is true.
+fn cases_of(edit diagram: Diagram, formula: Formula, variables: [Text]) -> Cases {
+  claim diagram.extends(old diagram) and diagram.knows(result)
+  claim every case: [Bool] {
+    diagram.has(result, case) == is_true(formula, variables, case)
+  }
+
+  match formula {
+    :constant(value) => if value { all_cases } else { no_cases }
+    :variable(name) => {
+      variable = variables.find(name) else panic("every name was collected")
+      diagram.of_literal(Literal { variable, value: true })
+    }
+    :negation(inner) => {
+      opposite = cases_of(edit diagram, inner, variables)
+      diagram.difference(all_cases, opposite)
+    }
+
+    // Later parts tend to have later variables, so going backward rebuilds fewer nodes.
+    :all_of(parts) => {
+      var set = all_cases
+      for at, part in reverse parts {
+        invariant diagram.extends(old diagram) and diagram.knows(set)
+        invariant every case: [Bool] {
+          diagram.has(set, case)
+            == every done in at..parts.size { is_true(parts[done], variables, case) }
+        }
+
+        next = cases_of(edit diagram, part, variables)
+        set = diagram.intersection(next, set)
+      }
+
+      set
+    }
+    :any_of(parts) => {
+      var set = no_cases
+      for at, part in reverse parts {
+        invariant diagram.extends(old diagram) and diagram.knows(set)
+        invariant every case: [Bool] {
+          diagram.has(set, case)
+            == any done in at..parts.size { is_true(parts[done], variables, case) }
+        }
+
+        next = cases_of(edit diagram, part, variables)
+        set = diagram.union(next, set)
+      }
+
+      set
+    }
+    :same(left, right) => {
+      left_true = cases_of(edit diagram, left, variables)
+      right_true = cases_of(edit diagram, right, variables)
+      right_false = diagram.difference(all_cases, right_true)
+      diagram.choose(left_true, right_true, right_false)
+    }
+  }
+}
+
+// The claims above are written in terms of these definitions.
+
+// The answer that a case has to get, or none if it doesn't matter.
+pub spec fn required(
+  formula: Formula,
+  dont_care: Formula,
+  variables: [Text],
+  case: [Bool],
+) -> Bool? {
+  if is_true(dont_care, variables, case) { none } else { is_true(formula, variables, case) }
+}
+
+spec fn is_true(formula: Formula, variables: [Text], case: [Bool]) -> Bool {
+  match formula {
+    :constant(value) => value
+    :variable(name) => variables.find(name) is some(variable) and value_in(case, variable)
+    :negation(inner) => not is_true(inner, variables, case)
+    :all_of(parts) => every part in parts { is_true(part, variables, case) }
+    :any_of(parts) => any part in parts { is_true(part, variables, case) }
+    :same(left, right) => is_true(left, variables, case) == is_true(right, variables, case)
+  }
+}
+
+pub spec fn has_names(variables: [Text], formula: Formula) -> Bool {
+  every name: Text {
+    if mentions(formula, name) { variables.has(name) }
+  }
+}
+
+spec fn mentions(formula: Formula, name: Str) -> Bool {
+  match formula {
+    :constant(_) => false
+    :variable(own) => own == name
+    :negation(inner) => mentions(inner, name)
+    :all_of(parts) | :any_of(parts) => any part in parts { mentions(part, name) }
+    :same(left, right) => mentions(left, name) or mentions(right, name)
+  }
+}

@@ -1,0 +1,66 @@
+// Why a tight cover makes a rule with nothing to spare, in either form.
+
+part of rule
+
+// How `find_rule` turns a goal around, and turns the cover that it gets into the rule's terms.
+spec fn is_turned(form: Form, goal: Goal, to_cover: Goal, cover: [Term], terms: [Term]) -> Bool {
+  is_plain = form == :or_of_ands
+  to_cover.wanted == (if is_plain { goal.wanted } else { goal.unwanted })
+    and to_cover.unwanted == (if is_plain { goal.unwanted } else { goal.wanted })
+    and terms.size == cover.size
+    and every at, term in terms {
+      term.size == cover[at].size and every k, literal in term {
+        literal.variable == cover[at][k].variable
+          and literal.value == (cover[at][k].value == is_plain)
+      }
+    }
+}
+
+proof fn term_is_needed(
+  diagram: Diagram,
+  goal: Goal,
+  to_cover: Goal,
+  form: Form,
+  cover: [Term],
+  terms: [Term],
+  at: Int,
+) {
+  require is_possible(diagram, goal), is_turned(form, goal, to_cover, cover, terms)
+  require 0 <= at < cover.size, is_needed(diagram, to_cover, cover, at)
+  claim not agree(form, terms.without(at), case => required_by(diagram, goal, case))
+
+  prove every case: [Bool] {
+    if not covers(cover.without(at), case) {
+      answer(form, terms.without(at), case) == (form == :and_of_ors)
+    }
+  }
+}
+
+proof fn literals_are_needed(
+  diagram: Diagram,
+  goal: Goal,
+  to_cover: Goal,
+  form: Form,
+  cover: [Term],
+  terms: [Term],
+  at: Int,
+) {
+  require is_possible(diagram, goal), is_turned(form, goal, to_cover, cover, terms)
+  require 0 <= at < cover.size, is_broadest(diagram, to_cover.unwanted, cover[at])
+  claim every dropped in 0..terms[at].size {
+    not agree(
+      form,
+      terms.with_item_at(at, terms[at].without(dropped)),
+      case => required_by(diagram, goal, case),
+    )
+  } by {
+    prove not is_valid(diagram, to_cover.unwanted, cover[at].without(dropped))
+    spec changed = terms.with_item_at(at, terms[at].without(dropped))
+    prove changed[at] == terms[at].without(dropped)
+    prove every case: [Bool] {
+      if matches(cover[at].without(dropped), case) {
+        answer(form, changed, case) == (form == :or_of_ands)
+      }
+    }
+  }
+}

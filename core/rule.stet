@@ -1,0 +1,157 @@
+// The package's answer, in either of its forms.
+
+part proofs/rule
+
+import ./diagram { Diagram }
+import ./terms { Literal, Term, covers, matches, value_in }
+import ./tighten { Goal, is_broadest, is_needed, is_possible, is_valid, tighten }
+
+pub type Form = or_of_ands | and_of_ors
+
+// In an or-of-ands, a term is true if all of its literals hold, and the rule is true if any term
+// is. In an and-of-ors it's the other way around. A literal's variable is a position in
+// `variables`.
+pub type Rule {
+  pub readonly variables: List<Text>,
+  pub readonly form: Form,
+  pub readonly terms: List<Term>,
+}
+
+// Returns the rule's answer for a case, which has a value for each of its `variables`, in order.
+pub fn Rule.holds(self, case: [Bool]) -> Bool {
+  require case.size == @variables.size
+  claim result == answer(@form, @terms, case)
+
+  match @form {
+    :or_of_ands => @terms.any(term => term.all(literal => case[literal.variable] == literal.value))
+    :and_of_ors => @terms.all(term => term.any(literal => case[literal.variable] == literal.value))
+  }
+}
+
+// Returns the names of the variables that the rule doesn't use, in order.
+pub fn Rule.irrelevant(self) -> List<Text> {
+  claim result == unused(@terms, @variables.size).map(variable => @variables[variable])
+
+  var is_used = List.filled(@variables.size, false)
+  for at, term in @terms {
+    invariant is_used.size == @variables.size
+    invariant every variable, is_seen in is_used { is_seen == mentions(@terms[..at], variable) }
+
+    for done, literal in term {
+      invariant is_used.size == @variables.size
+      invariant every variable, is_seen in is_used {
+        is_seen
+          == (mentions(@terms[..at], variable)
+            or any each in term[..done] { each.variable == variable })
+      }
+
+      is_used[literal.variable] = true
+    }
+  }
+
+  var names = List<Text>()
+  for variable, name in @variables {
+    invariant names == unused(@terms, variable).map(each => @variables[each])
+
+    if not is_used[variable] { names.push(name) }
+  }
+
+  names
+}
+
+// Finds a rule that's true in the goal's wanted cases, and false in its unwanted ones.
+pub fn find_rule(take diagram: Diagram, goal: Goal, variables: [Text], form: Form) -> Rule {
+  proved require is_possible(diagram, goal)
+  claim result.variables == variables and result.form == form
+  claim result.agrees_with(case => required_by(old diagram, goal, case))
+  claim result.has_nothing_to_spare(case => required_by(old diagram, goal, case))
+
+  // An and-of-ors is the negation of an or-of-ands for the cases that should be false.
+  to_cover = match form {
+    :or_of_ands => goal
+    :and_of_ors => Goal { wanted: goal.unwanted, unwanted: goal.wanted }
+  }
+
+  cover = tighten(edit diagram, to_cover, [])
+  terms = cover.map(term => if form == :or_of_ands { term } else { negated(term) })
+
+  prove every at in 0..terms.size {
+    not agree(form, terms.without(at), case => required_by(diagram, goal, case))
+  } by {
+    term_is_needed(diagram, goal, to_cover, form, cover, terms, at)
+  }
+
+  prove every at, term in terms {
+    every dropped in 0..term.size {
+      not agree(
+        form,
+        terms.with_item_at(at, term.without(dropped)),
+        case => required_by(diagram, goal, case),
+      )
+    }
+  } by {
+    literals_are_needed(diagram, goal, to_cover, form, cover, terms, at)
+  }
+
+  Rule { variables, form, terms }
+}
+
+fn negated(term: [Literal]) -> Term {
+  term.map(literal => Literal { ..literal, value: not literal.value })
+}
+
+// The package's claims are written in terms of these definitions. In them, `required` returns the
+// answer that a case has to get, or none if it doesn't matter.
+
+pub spec fn Rule.agrees_with(self, required: fn([Bool]) -> Bool?) -> Bool {
+  agree(@form, @terms, required)
+}
+
+// Dropping any term, or any literal of a term, changes a case that matters.
+pub spec fn Rule.has_nothing_to_spare(self, required: fn([Bool]) -> Bool?) -> Bool {
+  every at, term in @terms {
+    not agree(@form, @terms.without(at), required) and every dropped in 0..term.size {
+      not agree(@form, @terms.with_item_at(at, term.without(dropped)), required)
+    }
+  }
+}
+
+spec fn agree(form: Form, terms: [Term], required: fn([Bool]) -> Bool?) -> Bool {
+  every case: [Bool] {
+    if required(case) is some(value) { answer(form, terms, case) == value }
+  }
+}
+
+spec fn answer(form: Form, terms: [Term], case: [Bool]) -> Bool {
+  match form {
+    :or_of_ands => covers(terms, case)
+    :and_of_ors => every term in terms {
+      any literal in term { value_in(case, literal.variable) == literal.value }
+    }
+  }
+}
+
+pub spec fn required_by(diagram: Diagram, goal: Goal, case: [Bool]) -> Bool? {
+  if diagram.has(goal.wanted, case) { return true }
+  if diagram.has(goal.unwanted, case) { false } else { none }
+}
+
+spec fn mentions(terms: [Term], variable: Int) -> Bool {
+  any term in terms {
+    any literal in term { literal.variable == variable }
+  }
+}
+
+spec fn unused(terms: [Term], variable_count: Int) -> [Int] {
+  range_list(0, variable_count).filter(variable => not mentions(terms, variable))
+}
+
+// Whatever values the unused variables take, the answer is the same.
+pub proof fn unused_variables_are_irrelevant(rule: Rule, a: [Bool], b: [Bool]) {
+  require a.size == rule.variables.size, b.size == rule.variables.size
+  require every variable in 0..a.size {
+    a[variable] == b[variable] or unused(rule.terms, a.size).has(variable)
+  }
+
+  claim answer(rule.form, rule.terms, a) == answer(rule.form, rule.terms, b)
+}

@@ -1,0 +1,83 @@
+import ./core/helpers { every_case, term_of }
+
+const a = Formula.variable("a")
+const b = Formula.variable("b")
+const c = Formula.variable("c")
+
+test "a variable that makes no difference is listed as irrelevant" {
+  rule = simplify_formula(:any_of([:all_of([a, b]), :all_of([a, :negation(b)])]))
+  expect rule.variables == ["a", "b"] and rule.terms == [term_of("1-")]
+  expect rule.irrelevant() == ["b"]
+}
+
+test "cases that don't matter shorten a rule" {
+  rule = simplify_formula(:all_of([a, b]), dont_care: :all_of([a, :negation(b)]))
+  expect rule.terms == [term_of("1-")]
+}
+
+test "an and-of-ors lists the alternatives of each requirement" {
+  rule = simplify_formula(:any_of([a, :all_of([b, c])]), form: :and_of_ors)
+  expect rule.terms == [term_of("11-"), term_of("1-1")]
+}
+
+// A generated formula is built by steps on a stack, so that its few names come up repeatedly.
+type Name = p | q | r | s | t
+type Step = push(Name) | push_constant(Bool) | negate | join_all | join_any | compare
+
+fn formula_of(steps: [Step]) -> Formula {
+  var stack = List<Formula>()
+  for step in steps {
+    stack.push(match step {
+      :push(name) => :variable(name.name)
+      :push_constant(value) => :constant(value)
+      :negate => :negation(stack.pop() else a)
+      :join_all => :all_of([stack.pop() else a, stack.pop() else b])
+      :join_any => :any_of([stack.pop() else b, stack.pop() else c])
+      :compare => :same(stack.pop() else c, stack.pop() else a)
+    })
+  }
+
+  :any_of(stack)
+}
+
+fn evaluate(formula: Formula, names: [Text], case: [Bool]) -> Bool {
+  match formula {
+    :constant(value) => value
+    :variable(name) => case[names.find(name) else panic("the rule lacks a variable")]
+    :negation(inner) => not evaluate(inner, names, case)
+    :all_of(parts) => parts.all(part => evaluate(part, names, case))
+    :any_of(parts) => parts.any(part => evaluate(part, names, case))
+    :same(left, right) => evaluate(left, names, case) == evaluate(right, names, case)
+  }
+}
+
+test "a rule agrees with its formula wherever that matters" (
+  steps: List<Step>,
+  ignored: List<Step>,
+  form: Form,
+) {
+  formula = formula_of(steps)
+  dont_care = formula_of(ignored)
+  rule = simplify_formula(formula, dont_care, form)
+  for case in every_case(rule.variables.size) {
+    if evaluate(dont_care, rule.variables, case) { continue }
+    expect rule.holds(case) == evaluate(formula, rule.variables, case)
+  }
+}
+
+test "if every case matters, the irrelevant variables are those that never change the answer" (
+  steps: List<Step>,
+  form: Form,
+) {
+  formula = formula_of(steps)
+  rule = simplify_formula(formula, form: form)
+  for variable, name in rule.variables {
+    matters = every_case(rule.variables.size).any(case => {
+      var flipped = copy case
+      flipped[variable] = not case[variable]
+      evaluate(formula, rule.variables, case) != evaluate(formula, rule.variables, flipped)
+    })
+
+    expect rule.irrelevant().has(name) == not matters
+  }
+}
