@@ -3,14 +3,20 @@
 
 pub module
 
+import scan
 import ./core/formula as formulas
 import ./core/rule as rules
 import ./core/terms
+import ./syntax/formula_text
 
 pub type Formula = formulas.Formula
 pub type Form = rules.Form
 pub type Literal = terms.Literal
+pub type ParseError = scan.ParseError
 pub type Rule = rules.Rule
+
+// Reads a formula such as "a and not (b or c)". README.md lists the operators.
+pub fn parse_formula(text: Str) -> Formula fails ParseError { formula_text.parse(text) }
 
 // Returns a short rule that equals `formula` in every case in which `dont_care` is false. Its
 // variables are those of both formulas, in the order of their first appearance.

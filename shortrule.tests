@@ -4,20 +4,35 @@ const a = Formula.variable("a")
 const b = Formula.variable("b")
 const c = Formula.variable("c")
 
+fn simplified(formula: Str, dont_care: Str = "false", form: Form = :or_of_ands) -> Text {
+  simplify_formula(parse_formula(formula), parse_formula(dont_care), form).text()
+}
+
 test "a variable that makes no difference is listed as irrelevant" {
-  rule = simplify_formula(:any_of([:all_of([a, b]), :all_of([a, :negation(b)])]))
+  rule = simplify_formula(parse_formula("a and b or a and not b"))
   expect rule.variables == ["a", "b"] and rule.terms == [term_of("1-")]
   expect rule.irrelevant() == ["b"]
 }
 
 test "cases that don't matter shorten a rule" {
-  rule = simplify_formula(:all_of([a, b]), dont_care: :all_of([a, :negation(b)]))
-  expect rule.terms == [term_of("1-")]
+  expect simplified("a and b", dont_care: "a and not b") == "a"
 }
 
-test "an and-of-ors lists the alternatives of each requirement" {
-  rule = simplify_formula(:any_of([a, :all_of([b, c])]), form: :and_of_ors)
-  expect rule.terms == [term_of("11-"), term_of("1-1")]
+test "a rule comes in either form" {
+  expect simplified("a or b and not c") == "a or (b and not c)"
+  expect simplified("a or b and not c", form: :and_of_ors) == "(a or b) and (a or not c)"
+  expect simplified("`x > 1` and b", form: each(Form.all)) == "`x > 1` and b"
+}
+
+test "a rule that's always the same is a constant" {
+  form = each(Form.all)
+  expect simplified("a or not a", form: form) == "true"
+  expect simplified("a and not a", form: form) == "false"
+}
+
+test "if no case matters, a rule has no terms" {
+  expect simplified("a", dont_care: "true") == "false"
+  expect simplified("a", dont_care: "true", form: :and_of_ors) == "true"
 }
 
 // A generated formula is built by steps on a stack, so that its few names come up repeatedly.
@@ -51,7 +66,7 @@ fn evaluate(formula: Formula, names: [Text], case: [Bool]) -> Bool {
   }
 }
 
-test "a rule agrees with its formula wherever that matters" (
+test "a rule and its text agree with the formula wherever that matters" (
   steps: List<Step>,
   ignored: List<Step>,
   form: Form,
@@ -59,9 +74,11 @@ test "a rule agrees with its formula wherever that matters" (
   formula = formula_of(steps)
   dont_care = formula_of(ignored)
   rule = simplify_formula(formula, dont_care, form)
+  reread = parse_formula(rule.text())
   for case in every_case(rule.variables.size) {
     if evaluate(dont_care, rule.variables, case) { continue }
     expect rule.holds(case) == evaluate(formula, rule.variables, case)
+    expect rule.holds(case) == evaluate(reread, rule.variables, case)
   }
 }
 

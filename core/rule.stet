@@ -2,6 +2,7 @@
 
 part proofs/rule
 
+import ../syntax/formula_text
 import ./diagram { Diagram }
 import ./terms { Literal, Term, covers, matches, value_in }
 import ./tighten { Goal, is_broadest, is_needed, is_possible, is_valid, tighten }
@@ -15,6 +16,11 @@ pub type Rule {
   pub readonly variables: List<Text>,
   pub readonly form: Form,
   pub readonly terms: List<Term>,
+}
+
+// A rule prints as a formula, such as "(a and not b) or c".
+pub Rule is Shown {
+  fn text(self) -> Text { formula_text.write(self) }
 }
 
 // Returns the rule's answer for a case, which has a value for each of its `variables`, in order.

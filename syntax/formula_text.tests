@@ -1,0 +1,57 @@
+const a = Formula.variable("a")
+const b = Formula.variable("b")
+const c = Formula.variable("c")
+
+fn problem_with(text: Str) -> Text {
+  _ = parse(text) catch e { return "{e.line}:{e.column} {e.message}" }
+  "none"
+}
+
+test "operators bind in the order not, ==, and, or, ->" {
+  expect parse("a or b and not c") == :any_of([a, :all_of([b, :negation(c)])])
+  expect parse("a and not b == c") == :all_of([a, :same(:negation(b), c)])
+  expect parse("a or b -> c") == :any_of([:negation(:any_of([a, b])), c])
+  expect parse("a -> b -> c") == :any_of([:negation(a), :negation(b), c])
+  expect parse("(a or b) and c") == :all_of([:any_of([a, b]), c])
+  expect parse("a != b") == :negation(:same(a, b))
+}
+
+test "conditions can be pasted from C or SQL" {
+  expect parse("!a&&(b||!!c)") == parse("not a and (b or c)")
+  expect parse("NOT a\n  AND TRUE Or False") == parse("not a and true or false")
+  expect parse("true or false") == :any_of([:constant(true), :constant(false)])
+}
+
+test "a word that only starts like a keyword is a name" {
+  name = each("order", "nothing", "android", "not_a", "true.x", "user.is_admin2", "größe", "notée")
+  expect parse(name) == :variable(name)
+}
+
+test "any other name goes in backticks" {
+  expect parse("`age > 18` or `or` or `a``b`")
+    == :any_of([:variable("age > 18"), :variable("or"), :variable("a`b")])
+}
+
+test "every name reads back as it was spelled" (name: Text) {
+  expect parse(spelled(name)) == :variable(name)
+}
+
+test "a mistake is reported with its place" {
+  no_operand = "expected a variable, true, false or an opening parenthesis"
+  expect problem_with("") == "1:1 {no_operand}"
+  expect problem_with("a and\n  or b") == "2:3 {no_operand}"
+  expect problem_with("age == 18") == "1:8 {no_operand}"
+  expect problem_with("state == \"open\"") == "1:10 {no_operand}"
+  expect problem_with("¬a") == "1:1 {no_operand}"
+  expect problem_with("a b") == "1:3 expected an operator or the end"
+  expect problem_with("(a or b") == "1:8 expected an operator or a closing parenthesis"
+  expect problem_with("a == b == c") == "1:8 a chain of comparisons needs parentheses"
+  expect problem_with("a or `b") == "1:6 this name has no closing backtick"
+}
+
+test "parentheses can nest 500 deep, and no deeper" {
+  expect parse("(".repeat(500) + "a" + ")".repeat(500)) == a
+  expect problem_with("(".repeat(501)) == "1:502 parentheses are nested more than 500 deep"
+}
+
+test "no text makes the parser panic" (text: Text) { _ = problem_with(text) }
