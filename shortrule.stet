@@ -7,6 +7,7 @@ import scan
 import ./core/formula as formulas
 import ./core/rule as rules
 import ./core/terms
+import ./core/truth_table as tables
 import ./syntax/formula_text
 
 pub type Formula = formulas.Formula
@@ -14,6 +15,14 @@ pub type Form = rules.Form
 pub type Literal = terms.Literal
 pub type ParseError = scan.ParseError
 pub type Rule = rules.Rule
+
+pub type Table = tables.Table
+pub type Row = tables.Row
+pub type Cell = tables.Cell
+pub type Outcome = tables.Outcome
+pub type TableError = tables.TableError
+pub type Contradiction = tables.Contradiction
+pub type Case = tables.Case
 
 // Reads a formula such as "a and not (b or c)". README.md lists the operators.
 pub fn parse_formula(text: Str) -> Formula fails ParseError { formula_text.parse(text) }
@@ -34,4 +43,18 @@ pub fn simplify_formula(
   )
 
   formulas.simplify(formula, dont_care, form)
+}
+
+// Returns a short rule that gives what the table does in every case that matters. It refuses a
+// table that gives a case as both true and false, leaves one out or has the wrong shape.
+pub fn simplify_table(source: Table, form: Form = :or_of_ands) -> Rule fails TableError {
+  claim succeeds == tables.is_acceptable(source)
+  claim if fails problem { tables.is_real(source, problem) }
+  claim if succeeds { result.variables == source.variables and result.form == form }
+  claim if succeeds { result.agrees_with(case => tables.required(source, case)) }
+  claim if succeeds {
+    result.has_nothing_to_spare(case => tables.required(source, case))
+  }
+
+  tables.simplify(source, form)
 }

@@ -1,7 +1,7 @@
 // Conditions over named variables.
 
 import ./diagram { Cases, Diagram, all_cases, no_cases }
-import ./rule { Form, Rule, find_rule }
+import ./rule { Form, Rule, find_rule, required_by, restate }
 import ./terms { Literal, value_in }
 import ./tighten { Goal }
 
@@ -30,7 +30,15 @@ pub fn simplify(formula: Formula, dont_care: Formula, form: Form) -> Rule {
   relevant = diagram.difference(all_cases, ignored)
   wanted = diagram.intersection(relevant, true_cases)
   unwanted = diagram.difference(relevant, true_cases)
-  find_rule(diagram, Goal { wanted, unwanted }, variables, form)
+  goal = Goal { wanted, unwanted }
+  spec before = diagram
+  found = find_rule(diagram, goal, variables, form)
+  proof restate(
+    found,
+    case => required_by(before, goal, case),
+    case => required(formula, dont_care, variables, case),
+  )
+  found
 }
 
 fn add_names(formula: Formula, edit names: List<Text>) {

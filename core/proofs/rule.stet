@@ -64,3 +64,10 @@ proof fn literals_are_needed(
     }
   }
 }
+
+// It makes no difference how the required answers are described.
+pub proof fn restate(rule: Rule, first: fn([Bool]) -> Bool?, second: fn([Bool]) -> Bool?) {
+  require every case: [Bool] { first(case) == second(case) }
+  require rule.has_nothing_to_spare(first)
+  claim rule.has_nothing_to_spare(second)
+}

@@ -1,0 +1,214 @@
+// Tables that say what each combination of their variables gives.
+
+import ../syntax/names { spelled }
+import ./diagram { Cases, Diagram, all_cases, no_cases }
+import ./rule { Form, Rule, find_rule, required_by, restate }
+import ./terms { Literal, Term, matches, value_in }
+import ./tighten { Goal }
+
+pub type Cell = no | yes | either
+pub type Outcome = no | yes | dont_care
+
+// A row has a cell for each of its table's variables.
+pub data Row { cells: List<Cell>, outcome: Outcome }
+
+// Rows may overlap, and their order makes no difference. A case that one row gives as `:yes` or
+// `:no` matters, even if another row says `:dont_care`. `otherwise` is the outcome of the cases
+// that no row lists, and if it's none there mustn't be any.
+pub data Table { variables: List<Text>, rows: List<Row>, otherwise: Outcome? = none }
+
+// A value for each variable.
+pub data Case { variables: List<Text>, values: List<Bool> }
+
+// Rows are given by their positions in `rows`, though messages count them from 1.
+pub data Contradiction { case: Case, true_row: Size, false_row: Size }
+
+pub type TableError =
+  | repeated_variable(Text)
+  | wrong_width(Size)
+  | contradiction(Contradiction)
+  | missing_case(Case)
+
+pub Case is Shown {
+  fn text(self) -> Text {
+    var parts = List<Text>()
+    for at, name in @variables { parts.push("{spelled(name)}={Int(@values[at])}") }
+    "[{parts.join(" ")}]"
+  }
+}
+
+pub TableError is Shown {
+  fn text(self) -> Text {
+    match self {
+      :repeated_variable(name) => "two columns are named {spelled(name)}"
+      :wrong_width(row) => "row {row + 1} doesn't have one cell for each variable"
+      :contradiction(Contradiction { case, true_row, false_row }) =>
+        "the case {case} is true in row {true_row + 1} and false in row {false_row + 1}"
+      :missing_case(case) => "the table doesn't say what the case {case} gives"
+    }
+  }
+}
+
+pub fn simplify(source: Table, form: Form) -> Rule fails TableError {
+  claim succeeds == is_acceptable(source)
+  claim if fails problem { is_real(source, problem) }
+  claim if succeeds { result.variables == source.variables and result.form == form }
+  claim if succeeds { result.agrees_with(case => required(source, case)) }
+  claim if succeeds { result.has_nothing_to_spare(case => required(source, case)) }
+
+  check_shape(source)
+  var diagram = Diagram.new(source.variables.size)
+  var wanted = cases_given_as(edit diagram, source.rows, :yes)
+  var unwanted = cases_given_as(edit diagram, source.rows, :no)
+  both = diagram.intersection(wanted, unwanted)
+  if both != no_cases {
+    fail TableError.contradiction(contradiction_at(source, diagram.example(both)))
+  }
+
+  ignored = cases_given_as(edit diagram, source.rows, :dont_care)
+  decided = diagram.union(wanted, unwanted)
+  listed = diagram.union(decided, ignored)
+  unlisted = diagram.difference(all_cases, listed)
+  match source.otherwise {
+    some(:yes) => wanted = diagram.union(wanted, unlisted)
+    some(:no) => unwanted = diagram.union(unwanted, unlisted)
+    some(:dont_care) => {}
+    none => if unlisted != no_cases {
+      fail TableError.missing_case(Case {
+        variables: source.variables,
+        values: diagram.example(unlisted),
+      })
+    }
+  }
+
+  goal = Goal { wanted, unwanted }
+  spec before = diagram
+  found = find_rule(diagram, goal, source.variables, form)
+  proof restate(found, case => required_by(before, goal, case), case => required(source, case))
+  found
+}
+
+fn check_shape(source: Table) fails TableError {
+  claim succeeds == is_well_formed(source)
+  claim if fails problem { is_real(source, problem) }
+
+  for at, name in source.variables {
+    if source.variables[..at].has(name) { fail :repeated_variable(name) }
+  }
+
+  if source.rows.find_where(row => row.cells.size != source.variables.size) is some(at) {
+    fail :wrong_width(at)
+  }
+}
+
+fn cases_given_as(edit diagram: Diagram, rows: [Row], outcome: Outcome) -> Cases {
+  claim diagram.extends(old diagram) and diagram.knows(result)
+  claim every case: [Bool] { diagram.has(result, case) == is_given(rows, case, outcome) }
+
+  var set = no_cases
+  for at, row in rows {
+    invariant diagram.extends(old diagram) and diagram.knows(set)
+    invariant every case: [Bool] {
+      diagram.has(set, case) == is_given(rows[..at], case, outcome)
+    }
+
+    if row.outcome != outcome { continue }
+    matched = diagram.of_term(term_of(row.cells))
+    set = diagram.union(set, matched)
+  }
+
+  set
+}
+
+fn term_of(cells: [Cell]) -> Term {
+  claim every case: [Bool] { matches(result, case) == lists(cells, case) }
+
+  var term = Term()
+  for variable, cell in cells {
+    invariant every case: [Bool] { matches(term, case) == lists(cells[..variable], case) }
+
+    if cell != :either { term.push(Literal { variable, value: cell == :yes }) }
+  }
+
+  term
+}
+
+fn contradiction_at(source: Table, values: [Bool]) -> Contradiction {
+  Contradiction {
+    case: Case { variables: source.variables, values },
+    true_row: first_row(source.rows, values, :yes),
+    false_row: first_row(source.rows, values, :no),
+  }
+}
+
+fn first_row(rows: [Row], case: [Bool], outcome: Outcome) -> Size {
+  claim result < rows.size and rows[result].outcome == outcome and lists(rows[result].cells, case)
+
+  found = rows.find_where(row => {
+    row.outcome == outcome
+      and term_of(row.cells).all(literal => case[literal.variable] == literal.value)
+  })
+
+  found else panic("the case came from these rows")
+}
+
+// The claims above are written in terms of these definitions.
+
+// The answer that a case has to get, or none if it doesn't matter.
+pub spec fn required(source: Table, case: [Bool]) -> Bool? {
+  if is_given(source.rows, case, :yes) { return true }
+  if is_given(source.rows, case, :no) { return false }
+  if is_given(source.rows, case, :dont_care) { return none }
+  match source.otherwise {
+    some(:yes) => true
+    some(:no) => false
+    some(:dont_care) | none => none
+  }
+}
+
+pub spec fn is_acceptable(source: Table) -> Bool {
+  is_well_formed(source) and every case: [Bool] {
+    not (is_given(source.rows, case, :yes) and is_given(source.rows, case, :no))
+      and (source.otherwise is not none or any row in source.rows { lists(row.cells, case) })
+  }
+}
+
+// The table has the problem that it was refused for.
+pub spec fn is_real(source: Table, problem: TableError) -> Bool {
+  Table { variables, rows, otherwise } = source
+  match problem {
+    :repeated_variable(name) => any at, each in variables {
+      each == name and variables[..at].has(name)
+    }
+    :wrong_width(at) => at < rows.size and rows[at].cells.size != variables.size
+    :contradiction(Contradiction { case, true_row, false_row }) => is_case_of(source, case)
+      and true_row < rows.size
+      and false_row < rows.size
+      and rows[true_row].outcome == :yes
+      and lists(rows[true_row].cells, case.values)
+      and rows[false_row].outcome == :no
+      and lists(rows[false_row].cells, case.values)
+    :missing_case(case) => is_case_of(source, case)
+      and otherwise is none
+      and every row in rows { not lists(row.cells, case.values) }
+  }
+}
+
+spec fn is_well_formed(source: Table) -> Bool {
+  (every at, name in source.variables { not source.variables[..at].has(name) })
+    and every row in source.rows { row.cells.size == source.variables.size }
+}
+
+spec fn is_case_of(source: Table, case: Case) -> Bool {
+  case.variables == source.variables and case.values.size == source.variables.size
+}
+
+spec fn is_given(rows: [Row], case: [Bool], outcome: Outcome) -> Bool {
+  any row in rows { row.outcome == outcome and lists(row.cells, case) }
+}
+
+spec fn lists(cells: [Cell], case: [Bool]) -> Bool {
+  every variable, cell in cells {
+    cell != if value_in(case, variable) { Cell.no } else { Cell.yes }
+  }
+}
