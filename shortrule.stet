@@ -9,6 +9,7 @@ import ./core/rule as rules
 import ./core/terms
 import ./core/truth_table as tables
 import ./syntax/formula_text
+import ./syntax/table_text
 
 pub type Formula = formulas.Formula
 pub type Form = rules.Form
@@ -26,6 +27,10 @@ pub type Case = tables.Case
 
 // Reads a formula such as "a and not (b or c)". README.md lists the operators.
 pub fn parse_formula(text: Str) -> Formula fails ParseError { formula_text.parse(text) }
+
+// Reads a table with a heading such as "a b | result" and rows such as "1 - | 0", which may end
+// with one such as "else | -".
+pub fn parse_table(text: Str) -> Table fails ParseError { table_text.parse(text) }
 
 // Returns a short rule that equals `formula` in every case in which `dont_care` is false. Its
 // variables are those of both formulas, in the order of their first appearance.

@@ -35,6 +35,11 @@ test "if no case matters, a rule has no terms" {
   expect simplified("a", dont_care: "true", form: :and_of_ors) == "true"
 }
 
+test "a table's text becomes a rule, unless it contradicts itself" {
+  expect simplify_table(parse_table("a b | x\n1 1 | 1\n0 - | 0\nelse | -")).text() == "a"
+  expect simplify_table(parse_table("a b | x\n1 - | 1\n- - | 0")) fails :contradiction(_)
+}
+
 // A generated formula is built by steps on a stack, so that its few names come up repeatedly.
 type Name = p | q | r | s | t
 type Step = push(Name) | push_constant(Bool) | negate | join_all | join_any | compare

@@ -1,0 +1,72 @@
+// Reads a table such as this one, in which a dash is "either" in a cell and "doesn't matter" in a
+// result.
+//
+//     member coupon | discount
+//     1      -      | 1
+//     0      1      | -   # This never happens.
+//     else          | 0
+
+import scan { Comments, ParseError, Scanner }
+import ../core/truth_table { Cell, Outcome, Row, Table }
+import ./names { eat_keyword, read_name }
+
+pub fn parse(text: Str) -> Table fails ParseError {
+  var input = scan.new(text, Comments { line: "#" })
+  variables = read_heading(edit input)
+
+  var rows = List<Row>()
+  while input.skip_to_token() is not none {
+    if eat_keyword(edit input, "else") {
+      input.expect_token("|")
+      otherwise = read_outcome(edit input)
+      if input.skip_to_token() is not none { fail input.error("the else row has to come last") }
+      return Table { variables, rows, otherwise }
+    }
+
+    rows.push(read_row(edit input, variables.size))
+  }
+
+  Table { variables, rows }
+}
+
+// The result's name is only there for people to read.
+fn read_heading(edit input: Scanner) -> List<Text> {
+  var variables = List<Text>()
+  while not input.eat_token("|") {
+    variables.push(read_name(edit input) else fail input.error("expected a variable or a |"))
+  }
+
+  if read_name(edit input) is none { fail input.error("expected a name for the result") }
+  variables
+}
+
+fn read_row(edit input: Scanner, width: Size) -> Row {
+  start = input.offset()
+  var cells = List<Cell>()
+  while not input.eat_token("|") { cells.push(read_cell(edit input)) }
+  if cells.size != width {
+    fail input.error_at(
+      start,
+      "expected {width.with_noun("cell", "cells")}, and found {cells.size}",
+    )
+  }
+
+  Row { cells, outcome: read_outcome(edit input) }
+}
+
+fn read_outcome(edit input: Scanner) -> Outcome {
+  match read_cell(edit input) {
+    :no => :no
+    :yes => :yes
+    :either => :dont_care
+  }
+}
+
+fn read_cell(edit input: Scanner) -> Cell {
+  if input.eat_token("0") { return :no }
+  if input.eat_token("1") { return :yes }
+  if input.eat_token("-") { return :either }
+  if eat_keyword(edit input, "no") or eat_keyword(edit input, "false") { return :no }
+  if eat_keyword(edit input, "yes") or eat_keyword(edit input, "true") { return :yes }
+  fail input.error("expected 1, 0, yes, no, true, false or a dash")
+}

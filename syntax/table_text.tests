@@ -1,0 +1,43 @@
+fn problem_with(text: Str) -> Text {
+  _ = parse(text) catch e { return "{e.line}:{e.column} {e.message}" }
+  "none"
+}
+
+test "a table has a heading, rows, comments and an else row" {
+  text = """
+    member `spent > 50` | discount
+    yes    -            | TRUE
+
+    0      1            | -   # This never happens.
+    else                | no
+    """
+
+  rows: List<Row> = [
+    Row { cells: [:yes, :either], outcome: :yes },
+    Row { cells: [:no, :yes], outcome: :dont_care },
+  ]
+
+  expect parse(text) == Table { variables: ["member", "spent > 50"], rows, otherwise: :no }
+}
+
+test "digits and dashes need no spaces between them" {
+  expect parse("a b c|x\r\n1-0|1\r\n") == parse("a b c | x\n1 - 0 | 1")
+}
+
+test "without an else row, nothing is assumed about unlisted cases" {
+  expect parse("a | x\n1 | 1").otherwise is none
+}
+
+test "a mistake is reported with its place" {
+  expect problem_with("") == "1:1 expected a variable or a |"
+  expect problem_with("1 0 | 1") == "1:1 expected a variable or a |"
+  expect problem_with("a b |\n1 0 | 1") == "2:1 expected a name for the result"
+  expect problem_with("a b | x\n1 0 | 1\n1 | 0") == "3:1 expected 2 cells, and found 1"
+  expect problem_with("a b | x\n1 2 | 1") == "2:3 expected 1, 0, yes, no, true, false or a dash"
+  expect problem_with("a b | x\n1 0 |") == "2:6 expected 1, 0, yes, no, true, false or a dash"
+  expect problem_with("a | x\nelse | 0\n1 | 1") == "3:1 the else row has to come last"
+}
+
+test "no text makes the parser panic" (text: Text) {
+  _ = problem_with(each("", "a b | x\n") + text)
+}
