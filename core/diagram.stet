@@ -16,6 +16,10 @@ pub type VariableCount = Int where 0 <= it <= 1 << 48
 // A set that's split by the first variable that it depends on.
 pub data Node { variable: Size, if_false: Cases, if_true: Cases }
 
+pub fn Node.side(self, value: Bool) -> Cases {
+  if value { @if_true } else { @if_false }
+}
+
 // A call of `choose`, and what it returned.
 data Choice { test: Cases, inside: Cases, outside: Cases, answer: Cases }
 
@@ -25,6 +29,7 @@ const blank_choice = Choice { test: 0, inside: 0, outside: 0, answer: 0 }
 pub type Diagram {
   pub readonly variable_count: VariableCount,
   pub readonly nodes: List<Node>,
+  pub readonly work_done: Size = 0,  // How many calls of `choose` had to split their sets.
   positions: Map<Node, Cases>,
   cache: List<Choice>,
 }
@@ -143,7 +148,7 @@ pub fn Diagram.example(self, set: Cases) -> List<Bool> {
   if set == all_cases { return List.filled(@variable_count, false) }
   node = @nodes[set]
   value = node.if_false == no_cases
-  rest = if value { node.if_true } else { node.if_false }
+  rest = node.side(value)
   var case = @example(rest)  // allow(deep-input): Each level is for a later variable.
   proof ignores_earlier(@nodes, @variable_count, rest, case, node.variable, value)
   case[node.variable] = value
@@ -177,6 +182,7 @@ fn Diagram.remember(edit self, choice: Choice) {
   if @cache.size < @nodes.size { @cache.grow_to(2 * @nodes.size, blank_choice) }
   slot = hash(choice.test, choice.inside, choice.outside) % @cache.size
   @cache[slot] = choice
+  @work_done += 1
 }
 
 fn hash(a: Cases, b: Cases, c: Cases) -> Size {

@@ -59,3 +59,15 @@ pub fn members_matching(terms: [Term], variable_count: Size) -> u64 {
 
   members
 }
+
+// Returns all of the 3^n terms, each with its literals in order.
+pub fn every_term(variable_count: Size) -> List<Term> {
+  var terms: List<Term> = [[]]
+  for variable in 0..variable_count {
+    for term in copy terms {
+      for value in [false, true] { terms.push(term + [Literal { variable, value }]) }
+    }
+  }
+
+  terms
+}

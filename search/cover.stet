@@ -43,7 +43,7 @@ fn improve(
     // allow(may-not-terminate): Each level has fewer columns, and spends from the budget.
     improve(
       chart.after_choosing([column]),
-      chosen + [chart.columns[column]],
+      copy chosen + [chart.columns[column]],
       edit best,
       edit budget,
     )
