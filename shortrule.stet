@@ -25,6 +25,10 @@ pub type TableError = tables.TableError
 pub type Contradiction = tables.Contradiction
 pub type Case = tables.Case
 
+// How many steps each stage of the search for a shorter rule may take. This many take a fraction of
+// a second. With any effort, even 0, a rule is right and has nothing to spare.
+pub const default_effort: Size = 100_000_000
+
 // Reads a formula such as "a and not (b or c)". README.md lists the operators.
 pub fn parse_formula(text: Str) -> Formula fails ParseError { formula_text.parse(text) }
 
@@ -38,6 +42,7 @@ pub fn simplify_formula(
   formula: Formula,
   dont_care: Formula = :constant(false),
   form: Form = :or_of_ands,
+  effort: Size = default_effort,
 ) -> Rule {
   claim formulas.has_names(result.variables, formula)
   claim formulas.has_names(result.variables, dont_care)
@@ -47,12 +52,16 @@ pub fn simplify_formula(
     case => formulas.required(formula, dont_care, result.variables, case)
   )
 
-  formulas.simplify(formula, dont_care, form)
+  formulas.simplify(formula, dont_care, form, effort)
 }
 
 // Returns a short rule that gives what the table does in every case that matters. It refuses a
 // table that gives a case as both true and false, leaves one out or has the wrong shape.
-pub fn simplify_table(source: Table, form: Form = :or_of_ands) -> Rule fails TableError {
+pub fn simplify_table(
+  source: Table,
+  form: Form = :or_of_ands,
+  effort: Size = default_effort,
+) -> Rule fails TableError {
   claim succeeds == tables.is_acceptable(source)
   claim if fails problem { tables.is_real(source, problem) }
   claim if succeeds { result.variables == source.variables and result.form == form }
@@ -61,5 +70,5 @@ pub fn simplify_table(source: Table, form: Form = :or_of_ands) -> Rule fails Tab
     result.has_nothing_to_spare(case => tables.required(source, case))
   }
 
-  tables.simplify(source, form)
+  tables.simplify(source, form, effort)
 }

@@ -14,7 +14,7 @@ pub type Formula =
   | same(Formula, Formula)
 
 // The rule's variables are those of both formulas, in the order of their first appearance.
-pub fn simplify(formula: Formula, dont_care: Formula, form: Form) -> Rule {
+pub fn simplify(formula: Formula, dont_care: Formula, form: Form, effort: Size) -> Rule {
   claim has_names(result.variables, formula) and has_names(result.variables, dont_care)
   claim result.form == form
   claim result.agrees_with(case => required(formula, dont_care, result.variables, case))
@@ -32,7 +32,7 @@ pub fn simplify(formula: Formula, dont_care: Formula, form: Form) -> Rule {
   unwanted = diagram.difference(relevant, true_cases)
   goal = Goal { wanted, unwanted }
   spec before = diagram
-  found = find_rule(diagram, goal, variables, form)
+  found = find_rule(diagram, goal, variables, form, effort)
   proof restate(
     found,
     case => required_by(before, goal, case),

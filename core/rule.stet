@@ -2,6 +2,7 @@
 
 part proofs/rule
 
+import ../search/propose { propose }
 import ../syntax/formula_text
 import ./diagram { Diagram }
 import ./terms { Literal, Term, covers, matches, value_in }
@@ -16,6 +17,10 @@ pub type Rule {
   pub readonly variables: List<Text>,
   pub readonly form: Form,
   pub readonly terms: List<Term>,
+
+  // True if the search showed that no rule of this form has fewer terms, or as many terms and fewer
+  // literals. If it's false the search ran out of effort, and there may be a shorter rule.
+  pub readonly is_shortest: Bool,
 }
 
 // A rule prints as a formula, such as "(a and not b) or c".
@@ -66,7 +71,13 @@ pub fn Rule.irrelevant(self) -> List<Text> {
 }
 
 // Finds a rule that's true in the goal's wanted cases, and false in its unwanted ones.
-pub fn find_rule(take diagram: Diagram, goal: Goal, variables: [Text], form: Form) -> Rule {
+pub fn find_rule(
+  take diagram: Diagram,
+  goal: Goal,
+  variables: [Text],
+  form: Form,
+  effort: Size,
+) -> Rule {
   proved require is_possible(diagram, goal)
   claim result.variables == variables and result.form == form
   claim result.agrees_with(case => required_by(old diagram, goal, case))
@@ -78,7 +89,8 @@ pub fn find_rule(take diagram: Diagram, goal: Goal, variables: [Text], form: For
     :and_of_ors => Goal { wanted: goal.unwanted, unwanted: goal.wanted }
   }
 
-  cover = tighten(edit diagram, to_cover, [])
+  proposal = propose(diagram, to_cover, effort)
+  cover = tighten(edit diagram, to_cover, proposal.terms)
   terms = cover.map(term => if form == :or_of_ands { term } else { negated(term) })
 
   prove every at in 0..terms.size {
@@ -99,7 +111,7 @@ pub fn find_rule(take diagram: Diagram, goal: Goal, variables: [Text], form: For
     literals_are_needed(diagram, goal, to_cover, form, cover, terms, at)
   }
 
-  Rule { variables, form, terms }
+  Rule { variables, form, terms, is_shortest: proposal.shows_shortest(cover) }
 }
 
 fn negated(term: [Literal]) -> Term {

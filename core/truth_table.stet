@@ -49,7 +49,7 @@ pub TableError is Shown {
   }
 }
 
-pub fn simplify(source: Table, form: Form) -> Rule fails TableError {
+pub fn simplify(source: Table, form: Form, effort: Size) -> Rule fails TableError {
   claim succeeds == is_acceptable(source)
   claim if fails problem { is_real(source, problem) }
   claim if succeeds { result.variables == source.variables and result.form == form }
@@ -83,7 +83,7 @@ pub fn simplify(source: Table, form: Form) -> Rule fails TableError {
 
   goal = Goal { wanted, unwanted }
   spec before = diagram
-  found = find_rule(diagram, goal, source.variables, form)
+  found = find_rule(diagram, goal, source.variables, form, effort)
   proof restate(found, case => required_by(before, goal, case), case => required(source, case))
   found
 }

@@ -1,5 +1,7 @@
 import ./helpers { every_case }
 
+const effort = 1_000_000
+
 fn row(pattern: Str, outcome: Outcome) -> Row {
   cells = pattern.bytes.map(cell => match cell {
     '0' => Cell.no
@@ -12,7 +14,7 @@ fn row(pattern: Str, outcome: Outcome) -> Row {
 
 // Returns the rule for a table over a and b, or the reason that it's refused.
 fn outcome_of(rows: [Row], otherwise: Outcome? = none) -> Text {
-  rule = simplify(Table { variables: ["a", "b"], rows, otherwise }, :or_of_ands) catch e {
+  rule = simplify(Table { variables: ["a", "b"], rows, otherwise }, :or_of_ands, effort) catch e {
     return e.text()
   }
 
@@ -47,11 +49,13 @@ test "a table of the wrong shape is refused" {
   expect simplify(
     Table { variables: ["a", "b", "a"], rows: [], otherwise: :no },
     :or_of_ands,
+    effort,
   ) fails :repeated_variable("a")
 }
 
 test "a table needs no variables" {
-  expect simplify(Table { variables: [], rows: [row("", :yes)] }, each(Form.all)).text() == "true"
+  expect simplify(Table { variables: [], rows: [row("", :yes)] }, each(Form.all), effort).text()
+    == "true"
 }
 
 fn outcomes_for(rows: [Row], case: [Bool]) -> List<Outcome> {
@@ -71,11 +75,11 @@ test "a table is refused or obeyed, as a search of its rows says" (
   source = Table { variables: ["a", "b", "c", "d"], rows, otherwise }
   given = every_case(4).map(case => outcomes_for(rows, case))
   if given.any(outcomes => outcomes.has(:yes) and outcomes.has(:no)) {
-    expect simplify(source, form) fails :contradiction(_)
+    expect simplify(source, form, effort) fails :contradiction(_)
   } else if otherwise is none and given.any(outcomes => outcomes.is_empty()) {
-    expect simplify(source, form) fails :missing_case(_)
+    expect simplify(source, form, effort) fails :missing_case(_)
   } else {
-    rule = simplify(source, form)
+    rule = simplify(source, form, effort)
     for at, case in every_case(4) {
       opposite = if rule.holds(case) { Outcome.no } else { Outcome.yes }
       expect not given[at].has(opposite)

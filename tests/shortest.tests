@@ -1,0 +1,89 @@
+// Compares rules with the shortest ones, as found by trying everything.
+
+import random
+import shortrule { Cell, Form, Outcome, Row, Rule, Table }
+import ../core/helpers { every_case, every_term, members_matching }
+
+// Bit n of `values` is the result of case number n, if bit n of `cares` is set.
+fn table_of(variable_count: Size, values: u64, cares: u64) -> Table {
+  var rows = List<Row>()
+  for number, case in every_case(variable_count) {
+    if (cares >> number) & 1 == 0 { continue }
+    outcome = if (values >> number) & 1 == 1 { Outcome.yes } else { Outcome.no }
+    rows.push(Row { cells: case.map(value => if value { Cell.yes } else { Cell.no }), outcome })
+  }
+
+  Table { variables: List.filled_by(variable_count, v => "v{v}"), rows, otherwise: :dont_care }
+}
+
+// A rule's number of terms, and its number of literals.
+type Length = (Int, Int)
+
+fn length_of(rule: Rule) -> Length { (rule.terms.size, rule.terms.sum(term => term.size)) }
+
+// Each option is the cases that a valid term matches, and its size.
+fn shortest_cover(left: u64, options: [(u64, Int)], edit known: Map<u64, Length>) -> Length {
+  if left == 0 { return (0, 0) }
+  if known.get(left) is some(length) { return length }
+  var best: Length = (Int.max_value(), 0)
+  for (members, size) in options {
+    if (members >> left.trailing_zeros()) & 1 == 0 { continue }
+    (terms, literals) = shortest_cover(left & ~members, options, edit known)
+    if (terms + 1, literals + size) < best { best = (terms + 1, literals + size) }
+  }
+
+  known[left] = best
+  best
+}
+
+fn shortest_length(variable_count: Size, values: u64, cares: u64, form: Form) -> Length {
+  wanted = cares & (if form == :or_of_ands { values } else { ~values })
+  options = every_term(variable_count)
+    .map(term => (members_matching([term], variable_count), Int(term.size)))
+    .filter(option => option.0 & cares & ~wanted == 0)
+  var known = Map<u64, Length>()
+  shortest_cover(wanted, options, edit known)
+}
+
+test "every table of three variables gets its shortest rule" {
+  form = each(Form.all)
+  for cares in u64(0)..256 {
+    for values in u64(0)..256 {
+      if values & ~cares != 0 { continue }
+      rule = shortrule.simplify_table(table_of(3, values, cares), form)
+      expect rule.is_shortest and length_of(rule) == shortest_length(3, values, cares, form)
+    }
+  }
+}
+
+test "random tables of five variables get their shortest rules" {
+  var rng = random.new(each(0..150))
+  values = u64(rng.below(1 << 32) | rng.below(1 << 32))
+  cares = u64(rng.below(1 << 32) | rng.below(1 << 32))
+  form = each(Form.all)
+  rule = shortrule.simplify_table(table_of(5, values, cares), form)
+  expect rule.is_shortest and length_of(rule) == shortest_length(5, values, cares, form)
+}
+
+test "with little effort, a rule is still right, and is only called shortest if it is" {
+  var rng = random.new(each(0..20))
+  values = u64(rng.below(1 << 32) | rng.below(1 << 32))
+  cares = u64(rng.below(1 << 32) | rng.below(1 << 32))
+  shortest = shortest_length(5, values, cares, :or_of_ands)
+  for effort in 0..30_000 by 500 {
+    rule = shortrule.simplify_table(table_of(5, values, cares), effort: effort)
+    expect members_matching(rule.terms, 5) & cares == values & cares
+    if rule.is_shortest { expect length_of(rule) == shortest }
+  }
+}
+
+test "a cycle of terms, none of them essential, is cut to half" {
+  rule = shortrule.simplify_formula(shortrule.parse_formula("a != b or b != c or c != a"))
+  expect length_of(rule) == (3, 6) and rule.is_shortest
+}
+
+test "a formula with far too many cases to list gets its shortest rule" {
+  pairs = List.filled_by(50, n => "(a{n} and b{n})").join(" or ")
+  rule = shortrule.simplify_formula(shortrule.parse_formula("{pairs} or a7 and b7 and spare"))
+  expect rule.text() == pairs and rule.is_shortest and rule.irrelevant() == ["spare"]
+}
