@@ -59,17 +59,25 @@ pub fn broaden(edit diagram: Diagram, unwanted: Cases, start: [Literal]) -> Term
   claim diagram.extends(old diagram)
   claim if is_valid(old diagram, unwanted, start) { is_broadest(old diagram, unwanted, result) }
 
-  var term = copy start, at: Size = 0
-  while at < term.size {
+  // Going backward keeps each test to the small part of the diagram below the earlier literals.
+  var term = copy start
+  for at in reverse 0..start.size {
     invariant diagram.extends(old diagram)
     invariant if is_valid(old diagram, unwanted, start) { is_valid(old diagram, unwanted, term) }
     invariant at <= term.size
-    invariant every kept in 0..at { not is_valid(old diagram, unwanted, term.without(kept)) }
-    decreases term.size - at
+    invariant every kept in at..term.size {
+      not is_valid(old diagram, unwanted, term.without(kept))
+    }
 
     var shorter = copy term
     _ = shorter.remove(at)
-    if avoids(edit diagram, unwanted, shorter) { term = shorter } else { at += 1 }
+    prove every kept in at..shorter.size {
+      if is_valid(old diagram, unwanted, shorter.without(kept)) {
+        is_valid(old diagram, unwanted, term.without(kept + 1))
+      }
+    }
+
+    if avoids(edit diagram, unwanted, shorter) { term = shorter }
   }
 
   term

@@ -6,6 +6,7 @@ import ../core/tighten { Goal }
 import ./budget { OutOfSteps }
 import ./charting { chart_of }
 import ./cover { find_cover }
+import ./grow { grow_terms }
 import ./primes { all_primes }
 
 // The terms may miss some cases. If `is_lower_bound` is true, no cover is shorter than they are.
@@ -15,7 +16,7 @@ pub data Proposal { terms: List<Term>, is_lower_bound: Bool }
 // that it adds are freed when it ends.
 pub fn propose(diagram: Diagram, goal: Goal, effort: Size) -> Proposal {
   primes = all_primes(diagram, goal, effort) catch OutOfSteps(_) {
-    return Proposal { terms: [], is_lower_bound: false }
+    return Proposal { terms: grow_terms(diagram, goal, effort), is_lower_bound: false }
   }
 
   cover = find_cover(chart_of(diagram, goal.wanted, primes, effort), effort)
