@@ -18,3 +18,15 @@
 5. A variable that's listed as irrelevant never affects my new rule, and every variable that the
    rule doesn't use is listed.
 6. If I'm told that my rule is the shortest, no rule of that form is shorter.
+
+## Other rules that a user would notice
+- A variable that's only in the `dont_care` formula is one of the rule's variables, and the rule may
+  use it.
+- If no case matters, an or-of-ands is `false` and an and-of-ors is `true`, since those have no terms.
+- The same input and effort always give the same rule.
+- Keywords are read in any case, so `TRUE` is a constant. Names are case-sensitive.
+- A name outside backticks starts with a letter or `_`, so `age == 18` is refused. Inside backticks,
+  two backticks stand for one.
+- `a == b == c` is refused, since languages disagree about it. `a -> b -> c` is `a -> (b -> c)`.
+- In a table's text, `#` starts a comment, the result's column needs a name, and `else` comes last.
+- A `TableError` holds rows' positions from 0, and its message counts them from 1.
