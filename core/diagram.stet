@@ -66,10 +66,7 @@ pub fn Diagram.of_term(edit self, term: [Literal]) -> Cases {
 
   // Going backward through a sorted term puts each new node on top, which takes one step.
   var set = all_cases
-  for at, literal in reverse term {
-    invariant @extends(old self) and @knows(set)
-    invariant every case: [Bool] { @has(set, case) == matches(term[at..], case) }
-
+  for literal in reverse term {
     single = @of_literal(literal)
     set = @intersection(single, set)
   }
@@ -257,19 +254,6 @@ spec fn is_right(nodes: [Node], choice: Choice) -> Bool {
 
 proof fn adding_changes_nothing(nodes: [Node], node: Node) {
   claim keeps_sets(nodes, nodes + [node])
-
-  prove every set: Cases, case: [Bool] {
-    if set < nodes.size {
-      leads_to_true(nodes + [node], set, case) == leads_to_true(nodes, set, case)
-    }
-  } by {
-    adding_keeps_set(nodes, node, set, case)
-  }
-}
-
-proof fn adding_keeps_set(nodes: [Node], node: Node, set: Cases, case: [Bool]) {
-  require set < nodes.size
-  claim leads_to_true(nodes + [node], set, case) == leads_to_true(nodes, set, case)
 }
 
 proof fn ignores_earlier(

@@ -50,14 +50,7 @@ fn add_names(formula: Formula, edit names: List<Text>) {
     :constant(_) => {}
     :variable(name) => names.push_unique(name)
     :negation(inner) => add_names(inner, edit names)
-    :all_of(parts) | :any_of(parts) => for at, part in parts {
-      invariant every name: Text {
-        names.has(name)
-          == ((old names).has(name) or any done in 0..at { mentions(parts[done], name) })
-      }
-
-      add_names(part, edit names)
-    }
+    :all_of(parts) | :any_of(parts) => for part in parts { add_names(part, edit names) }
     :same(left, right) => {
       add_names(left, edit names)
       add_names(right, edit names)

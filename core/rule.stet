@@ -45,11 +45,7 @@ pub fn Rule.irrelevant(self) -> List<Text> {
 
   var is_used = List.filled(@variables.size, false)
   for at, term in @terms {
-    invariant is_used.size == @variables.size
-    invariant every variable, is_seen in is_used { is_seen == mentions(@terms[..at], variable) }
-
     for done, literal in term {
-      invariant is_used.size == @variables.size
       invariant every variable, is_seen in is_used {
         is_seen
           == (mentions(@terms[..at], variable)

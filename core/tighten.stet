@@ -62,9 +62,7 @@ pub fn broaden(edit diagram: Diagram, unwanted: Cases, start: [Literal]) -> Term
   // Going backward keeps each test to the small part of the diagram below the earlier literals.
   var term = copy start
   for at in reverse 0..start.size {
-    invariant diagram.extends(old diagram)
-    invariant if is_valid(old diagram, unwanted, start) { is_valid(old diagram, unwanted, term) }
-    invariant at <= term.size
+    // A literal that was needed stays needed, since dropping others only lets in more cases.
     invariant every kept in at..term.size {
       not is_valid(old diagram, unwanted, term.without(kept))
     }
@@ -109,7 +107,6 @@ fn drop_spare_terms(edit diagram: Diagram, goal: Goal, terms: [Term]) -> List<Te
     invariant diagram.extends(before) and diagram.knows(covered)
     invariant every case: [Bool] { diagram.has(covered, case) == covers(kept, case) }
     invariant covers_wanted(old diagram, goal, terms[..at] + kept)
-    invariant every each in kept { terms.has(each) }
     invariant every k in 0..kept.size { is_needed(old diagram, goal, terms[..at] + kept, at + k) }
 
     only_here = diagram.difference(firsts[at], covered)

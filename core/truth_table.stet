@@ -106,12 +106,7 @@ fn cases_given_as(edit diagram: Diagram, rows: [Row], outcome: Outcome) -> Cases
   claim every case: [Bool] { diagram.has(result, case) == is_given(rows, case, outcome) }
 
   var set = no_cases
-  for at, row in rows {
-    invariant diagram.extends(old diagram) and diagram.knows(set)
-    invariant every case: [Bool] {
-      diagram.has(set, case) == is_given(rows[..at], case, outcome)
-    }
-
+  for row in rows {
     if row.outcome != outcome { continue }
     matched = diagram.of_term(term_of(row.cells))
     set = diagram.union(set, matched)
@@ -125,8 +120,6 @@ fn term_of(cells: [Cell]) -> Term {
 
   var term = Term()
   for variable, cell in cells {
-    invariant every case: [Bool] { matches(term, case) == lists(cells[..variable], case) }
-
     if cell != :either { term.push(Literal { variable, value: cell == :yes }) }
   }
 

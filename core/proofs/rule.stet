@@ -29,6 +29,7 @@ proof fn term_is_needed(
   require 0 <= at < cover.size, is_needed(diagram, to_cover, cover, at)
   claim not agree(form, terms.without(at), case => required_by(diagram, goal, case))
 
+  // The case that only this term matched is now left with the answer of a rule with no terms.
   prove every case: [Bool] {
     if not covers(cover.without(at), case) {
       answer(form, terms.without(at), case) == (form == :and_of_ors)
@@ -54,6 +55,8 @@ proof fn literals_are_needed(
       case => required_by(diagram, goal, case),
     )
   } by {
+    // The shorter term matches an unwanted case, and one term is enough to decide that case
+    // wrongly.
     prove not is_valid(diagram, to_cover.unwanted, cover[at].without(dropped))
     spec changed = terms.with_item_at(at, terms[at].without(dropped))
     prove changed[at] == terms[at].without(dropped)
