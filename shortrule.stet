@@ -44,6 +44,10 @@ pub fn simplify_formula(
   form: Form = :or_of_ands,
   effort: Size = default_effort,
 ) -> Rule {
+  claim formulas.lists_in_order(
+    result.variables,
+    formulas.names_in(formula) + formulas.names_in(dont_care),
+  )
   claim formulas.has_names(result.variables, formula)
   claim formulas.has_names(result.variables, dont_care)
   claim result.form == form

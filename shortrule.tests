@@ -14,6 +14,12 @@ test "a variable that makes no difference is listed as irrelevant" {
   expect rule.irrelevant() == ["b"]
 }
 
+test "variables come once each, as they first appear in the formula and then in `dont_care`" {
+  formula = parse_formula("z and (m == not b) or z -> B")
+  rule = simplify_formula(formula, dont_care: parse_formula("y and m and a"))
+  expect rule.variables == ["z", "m", "b", "B", "y", "a"]
+}
+
 test "cases that don't matter shorten a rule" {
   expect simplified("a and b", dont_care: "a and not b") == "a"
 }

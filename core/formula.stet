@@ -1,5 +1,7 @@
 // Conditions over named variables.
 
+part proofs/formula
+
 import ./diagram { Cases, Diagram, all_cases, no_cases }
 import ./rule { Form, Rule, find_rule, required_by, restate }
 import ./terms { Literal, value_in }
@@ -15,6 +17,7 @@ pub type Formula =
 
 // The rule's variables are those of both formulas, in the order of their first appearance.
 pub fn simplify(formula: Formula, dont_care: Formula, form: Form, effort: Size) -> Rule {
+  claim lists_in_order(result.variables, names_in(formula) + names_in(dont_care))
   claim has_names(result.variables, formula) and has_names(result.variables, dont_care)
   claim result.form == form
   claim result.agrees_with(case => required(formula, dont_care, result.variables, case))
@@ -23,6 +26,8 @@ pub fn simplify(formula: Formula, dont_care: Formula, form: Form, effort: Size) 
   var variables = List<Text>()
   add_names(formula, edit variables)
   add_names(dont_care, edit variables)
+  proof additions_join([], names_in(formula), names_in(dont_care))
+  proof additions_are_in_order(names_in(formula) + names_in(dont_care))
 
   var diagram = Diagram.new(variables.size)
   true_cases = cases_of(edit diagram, formula, variables)
@@ -42,6 +47,7 @@ pub fn simplify(formula: Formula, dont_care: Formula, form: Form, effort: Size) 
 }
 
 fn add_names(formula: Formula, edit names: List<Text>) {
+  claim names == with_new(old names, names_in(formula))
   claim every name: Text {
     names.has(name) == ((old names).has(name) or mentions(formula, name))
   }
@@ -50,10 +56,16 @@ fn add_names(formula: Formula, edit names: List<Text>) {
     :constant(_) => {}
     :variable(name) => names.push_unique(name)
     :negation(inner) => add_names(inner, edit names)
-    :all_of(parts) | :any_of(parts) => for part in parts { add_names(part, edit names) }
+    :all_of(parts) | :any_of(parts) => for at, part in parts {
+      invariant names == with_new(old names, parts[..at].flat_map(each => names_in(each)))
+
+      add_names(part, edit names)
+      proof additions_join(old names, parts[..at].flat_map(each => names_in(each)), names_in(part))
+    }
     :same(left, right) => {
       add_names(left, edit names)
       add_names(right, edit names)
+      proof additions_join(old names, names_in(left), names_in(right))
     }
   }
 }
@@ -154,3 +166,27 @@ spec fn mentions(formula: Formula, name: Str) -> Bool {
     :same(left, right) => mentions(left, name) or mentions(right, name)
   }
 }
+
+// The names in a formula from left to right, with their repeats.
+pub spec fn names_in(formula: Formula) -> [Text] {
+  match formula {
+    :constant(_) => []
+    :variable(name) => [name]
+    :negation(inner) => names_in(inner)
+    :all_of(parts) | :any_of(parts) => parts.flat_map(part => names_in(part))
+    :same(left, right) => names_in(left) + names_in(right)
+  }
+}
+
+// The variables are just these names, each of them once, in the order of their first appearance.
+pub spec fn lists_in_order(variables: [Text], names: [Text]) -> Bool {
+  (every name in names { variables.has(name) })
+    and (every name in variables { names.has(name) })
+    and every later in 0..variables.size {
+      every earlier in 0..later {
+        first_place(names, variables[earlier]) < first_place(names, variables[later])
+      }
+    }
+}
+
+spec fn first_place(names: [Text], name: Text) -> Int { names.find(name) else names.size }
