@@ -93,6 +93,22 @@ test "a rule and its text agree with the formula wherever that matters" (
   }
 }
 
+test "a rule's terms come shortest first, whatever the effort" (
+  steps: List<Step>,
+  ignored: List<Step>,
+  form: Form,
+  effort: u16,
+) {
+  rule = simplify_formula(formula_of(steps), formula_of(ignored), form, effort)
+  expect rule.terms.map(term => term.size).is_sorted()
+}
+
+test "a short term goes ahead of longer ones with earlier variables" {
+  expect simplified("a and b and c or d and e or f") == "f or (d and e) or (a and b and c)"
+  expect simplified("(a or b or c) and (d or e) and f", form: :and_of_ors)
+    == "f and (d or e) and (a or b or c)"
+}
+
 test "if every case matters, the irrelevant variables are those that never change the answer" (
   steps: List<Step>,
   form: Form,

@@ -2,7 +2,7 @@
 // depends on how intricate it is and not on how many cases it has, so a condition over a hundred
 // variables is usually no harder than one over ten.
 
-import ./terms { Literal, matches, value_in }
+import ./terms { Literal, fits, matches, value_in }
 
 // A set of cases, as the position of its top node in a Diagram.
 pub type Cases = u32
@@ -63,6 +63,7 @@ pub fn Diagram.of_literal(edit self, literal: Literal) -> Cases {
 pub fn Diagram.of_term(edit self, term: [Literal]) -> Cases {
   claim @extends(old self) and @knows(result)
   claim every case: [Bool] { @has(result, case) == matches(term, case) }
+  claim fits(term, @variable_count)  // `of_literal` panics if it doesn't.
 
   // Going backward through a sorted term puts each new node on top, which takes one step.
   var set = all_cases

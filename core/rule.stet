@@ -5,7 +5,7 @@ part proofs/rule
 import ../search/propose { propose }
 import ../syntax/formula_text
 import ./diagram { Diagram }
-import ./terms { Literal, Term, covers, matches, value_in }
+import ./terms { Literal, Term, covers, fits, is_shortest_first, matches, value_in }
 import ./tighten { Goal, is_broadest, is_needed, is_possible, is_valid, tighten }
 
 pub type Form = or_of_ands | and_of_ors
@@ -22,6 +22,8 @@ pub type Rule {
   // literals. If it's false the search ran out of effort, and there may be a shorter rule.
   pub readonly is_shortest: Bool,
 }
+  claim is_shortest_first(@terms)
+  claim every term in @terms { fits(term, @variables.size) }
 
 // A rule prints as a formula, such as "(a and not b) or c".
 pub Rule is Shown {
@@ -32,6 +34,7 @@ pub Rule is Shown {
 pub fn Rule.holds(self, case: [Bool]) -> Bool {
   require case.size == @variables.size
   claim result == answer(@form, @terms, case)
+  claim never panics
 
   match @form {
     :or_of_ands => @terms.any(term => term.all(literal => case[literal.variable] == literal.value))
@@ -74,7 +77,7 @@ pub fn find_rule(
   form: Form,
   effort: Size,
 ) -> Rule {
-  proved require is_possible(diagram, goal)
+  proved require is_possible(diagram, goal) and diagram.variable_count == variables.size
   claim result.variables == variables and result.form == form
   claim result.agrees_with(case => required_by(old diagram, goal, case))
   claim result.has_nothing_to_spare(case => required_by(old diagram, goal, case))

@@ -20,3 +20,14 @@ pub spec fn matches(term: [Literal], case: [Bool]) -> Bool {
 pub spec fn covers(terms: [Term], case: [Bool]) -> Bool {
   any term in terms { matches(term, case) }
 }
+
+pub spec fn is_shortest_first(terms: [Term]) -> Bool {
+  every later in 0..terms.size {
+    every earlier in 0..later { terms[earlier].size <= terms[later].size }
+  }
+}
+
+// Every literal is about one of this many variables.
+pub spec fn fits(term: [Literal], variable_count: Int) -> Bool {
+  every literal in term { literal.variable < variable_count }
+}

@@ -2,7 +2,7 @@
 // here last, so the search that proposes the terms can only affect how short the rule is.
 
 import ./diagram { Cases, Diagram, no_cases }
-import ./terms { Literal, Term, covers, matches, value_in }
+import ./terms { Literal, Term, covers, fits, is_shortest_first, matches, value_in }
 
 // The cases that the terms have to match, and those that they mustn't. The rest don't matter.
 pub data Goal { wanted: Cases, unwanted: Cases }
@@ -14,6 +14,8 @@ pub fn tighten(edit diagram: Diagram, goal: Goal, proposal: [Term]) -> List<Term
   claim covers_wanted(diagram, goal, result)
   claim every term in result { is_broadest(diagram, goal.unwanted, term) }
   claim every at in 0..result.size { is_needed(diagram, goal, result, at) }
+  claim every term in result { fits(term, diagram.variable_count) }
+  claim is_shortest_first(result)
 
   var terms = complete(edit diagram, goal, proposal)
   terms.sort_by(term => (term.size, term[..]))
@@ -99,6 +101,8 @@ fn drop_spare_terms(edit diagram: Diagram, goal: Goal, terms: [Term]) -> List<Te
   claim covers_wanted(old diagram, goal, result)
   claim every term in result { terms.has(term) }
   claim every at in 0..result.size { is_needed(old diagram, goal, result, at) }
+  claim every term in result { fits(term, diagram.variable_count) }
+  claim if is_shortest_first(terms) { is_shortest_first(result) }
 
   firsts = first_covered(edit diagram, goal.wanted, terms)
   spec before = diagram
@@ -108,6 +112,8 @@ fn drop_spare_terms(edit diagram: Diagram, goal: Goal, terms: [Term]) -> List<Te
     invariant every case: [Bool] { diagram.has(covered, case) == covers(kept, case) }
     invariant covers_wanted(old diagram, goal, terms[..at] + kept)
     invariant every k in 0..kept.size { is_needed(old diagram, goal, terms[..at] + kept, at + k) }
+    invariant if is_shortest_first(terms) { is_shortest_first(terms[..at] + kept) }
+    invariant every each in kept { fits(each, diagram.variable_count) }
 
     only_here = diagram.difference(firsts[at], covered)
     if only_here == no_cases { continue }
