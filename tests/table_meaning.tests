@@ -1,0 +1,98 @@
+// Writes drawn tables out in every spelling that README.md allows, and reads them back.
+
+import random { Rng }
+import shortrule { Cell, Outcome, Row, Table }
+
+// Each name, and a way to write it. Some would mean something else in a row.
+const columns: List<(Text, Text)> = [
+  ("armed", "armed"),
+  ("no", "no"),
+  ("else", "else"),
+  ("true", "`true`"),
+  ("a | b # `c`", "`a | b # ``c```"),
+]
+
+const for_yes: List<Text> = ["1", "yes", "true", "YES", "True"]
+const for_no: List<Text> = ["0", "no", "false", "No", "FALSE"]
+const gaps: List<Text> = [" ", "   ", "\t"]
+const line_ends: List<Text> = ["\n", "\r\n", "\n\n", " # 1 0 | 1\n", "#`\n# else | 0\n"]
+
+fn pick<T: Copy>(edit rng: Rng, choices: [T]) -> T { choices[rng.below(choices.size)] }
+
+fn cell_word(edit rng: Rng, cell: Cell) -> Text {
+  match cell {
+    :yes => pick(edit rng, for_yes)
+    :no => pick(edit rng, for_no)
+    :either => "-"
+  }
+}
+
+fn outcome_word(edit rng: Rng, outcome: Outcome) -> Text {
+  match outcome {
+    :yes => pick(edit rng, for_yes)
+    :no => pick(edit rng, for_no)
+    :dont_care => "-"
+  }
+}
+
+// Returns a table, and the words on each line of its text.
+fn random_table(edit rng: Rng) -> (Table, List<List<Text>>) {
+  var chosen = copy columns
+  rng.shuffle(edit chosen)
+  chosen.truncate(rng.below(columns.size + 1))
+
+  var source = Table { variables: chosen.map(column => column.0), rows: [] }
+  var lines: List<List<Text>> = [chosen.map(column => column.1) + ["|", "result"]]
+  for _ in 0..rng.below(8) {
+    cells = chosen.map(_ => pick(edit rng, Cell.all))
+    outcome = pick(edit rng, Outcome.all)
+    lines.push(
+      cells.map(cell => cell_word(edit rng, cell)) + ["|", outcome_word(edit rng, outcome)]
+    )
+    source.rows.push(Row { cells, outcome })
+  }
+
+  if rng.below(4) > 0 {
+    otherwise = pick(edit rng, Outcome.all)
+    lines.push([pick(edit rng, ["else", "ELSE"]), "|", outcome_word(edit rng, otherwise)])
+    source.otherwise = otherwise
+  }
+
+  (source, lines)
+}
+
+fn text_of(edit rng: Rng, lines: [List<Text>]) -> Text {
+  var text = ""
+  for at, words in lines {
+    text.add(words.join(pick(edit rng, gaps)))
+    if at + 1 < lines.size or rng.below(2) == 0 { text.add(pick(edit rng, line_ends)) }
+  }
+
+  text
+}
+
+test "a table's text reads as the table that was written" (seed: u32) {
+  var rng = random.new(seed)
+  for _ in 0..20 {
+    (source, lines) = random_table(edit rng)
+    expect shortrule.parse_table(text_of(edit rng, lines)) == source
+  }
+}
+
+// The reader doesn't look at line breaks, so this checks that it can't borrow from the next row.
+test "a row with any one word lost or repeated is refused" (seed: u32) {
+  var rng = random.new(seed)
+  (_, lines) = random_table(edit rng)
+  for line in 1..lines.size {
+    for at, word in lines[line] {
+      var longer = copy lines, shorter = copy lines
+      longer[line].insert(at, word)
+      _ = shorter[line].remove(at)
+      expect shortrule.parse_table(text_of(edit rng, longer)) fails _
+
+      // In a table with no variables, a bar and a result are a whole row.
+      if shorter[line].size == 2 and shorter[line][0] == "|" and lines[0].size == 2 { continue }
+      expect shortrule.parse_table(text_of(edit rng, shorter)) fails _
+    }
+  }
+}
