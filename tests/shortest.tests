@@ -65,14 +65,55 @@ test "random tables of five variables get their shortest rules" {
   expect rule.is_shortest and length_of(rule) == shortest_length(5, values, cares, form)
 }
 
+fn random_mask(edit rng: random.Rng) -> u64 {
+  (u64(rng.below(1 << 32)) << 32) | u64(rng.below(1 << 32))
+}
+
+test "random tables of six variables get their shortest rules" {
+  var rng = random.new(each(0..30))
+  values = random_mask(edit rng)
+  cares = random_mask(edit rng) | random_mask(edit rng)
+  form = each(Form.all)
+  rule = shortrule.simplify_table(table_of(6, values, cares), form)
+  expect rule.is_shortest and length_of(rule) == shortest_length(6, values, cares, form)
+}
+
+// Rules over different variables can't share a term, so the shortest lengths of the parts add up.
+test "three random tables of five variables, joined in one formula, get their shortest rule" {
+  var rng = random.new(each(0..10)), parts = List<Text>(), shortest: Length = (0, 0)
+  form = each(Form.all)
+  for prefix in ["a", "b", "c"] {
+    values = u64(rng.below(1 << 32))
+    (terms, literals) = shortest_length(5, values, 0xffff_ffff, form)
+    shortest = (shortest.0 + terms, shortest.1 + literals)
+
+    var rows = List<Text>()
+    for number, case in every_case(5) {
+      if (values >> number) & 1 == 0 { continue }
+      rows.push(List.filled_by(5, v => "{prefix}{v} == {case[v]}").join(" and "))
+    }
+
+    parts.push("({rows.join(" or ")})")
+  }
+
+  formula = shortrule.parse_formula(parts.join(if form == :or_of_ands { " or " } else { " and " }))
+  rule = shortrule.simplify_formula(formula, form: form)
+  expect rule.is_shortest and length_of(rule) == shortest
+}
+
 test "with little effort, a rule is still right, and is only called shortest if it is" {
-  var rng = random.new(each(0..20))
+  var rng = random.new(each(0..40))
   values = u64(rng.below(1 << 32) | rng.below(1 << 32))
   cares = u64(rng.below(1 << 32) | rng.below(1 << 32))
-  shortest = shortest_length(5, values, cares, :or_of_ands)
+  form = each(Form.all)
+  shortest = shortest_length(5, values, cares, form)
+  source = table_of(5, values, cares)
   for effort in 0..30_000 by 500 {
-    rule = shortrule.simplify_table(table_of(5, values, cares), effort: effort)
-    expect members_matching(rule.terms, 5) & cares == values & cares
+    rule = shortrule.simplify_table(source, form, effort)
+    for number, case in every_case(5) {
+      if (cares >> number) & 1 == 1 { expect rule.holds(case) == ((values >> number) & 1 == 1) }
+    }
+
     if rule.is_shortest { expect length_of(rule) == shortest }
   }
 }
