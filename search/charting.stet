@@ -10,6 +10,8 @@ import ./chart { Chart, Column }
 // The terms have to cover `wanted`, and a column's id is its term's position. If the budget runs
 // out the chart lacks some rows, so a cover of it may miss cases.
 pub fn chart_of(take diagram: Diagram, wanted: Cases, terms: [Term], effort: Size) -> Chart {
+  claim result.is_sound()
+
   // One term fewer is worth more than any number of literals.
   cost_of_term = terms.sum(term => term.size) + 1
   columns = List.filled_by(terms.size, id => Column { id, cost: cost_of_term + terms[id].size })
