@@ -131,6 +131,7 @@ pub fn Diagram.choose(edit self, test: Cases, inside: Cases, outside: Cases) -> 
 // Splits a set by a variable, which mustn't come after the first one that the set depends on.
 pub fn Diagram.split(self, set: Cases, variable: Size) -> Node {
   require set < @nodes.size, variable <= @nodes[set].variable
+  claim if variable < @variable_count { @is_split(set, variable, result) }
 
   node = @nodes[set]
   if node.variable == variable { node } else { Node { variable, if_false: set, if_true: set } }
@@ -193,6 +194,23 @@ fn hash(a: Cases, b: Cases, c: Cases) -> Size {
 pub spec fn Diagram.has(self, set: Cases, case: [Bool]) -> Bool { leads_to_true(@nodes, set, case) }
 
 pub spec fn Diagram.knows(self, set: Cases) -> Bool { set < @nodes.size }
+
+// The first variable that a set depends on, or `variable_count` if there's none.
+pub spec fn Diagram.top(self, set: Cases) -> Int {
+  if set < @nodes.size { @nodes[set].variable } else { @variable_count }
+}
+
+// The sides only depend on later variables, and together they make the set.
+pub spec fn Diagram.is_split(self, set: Cases, variable: Int, sides: Node) -> Bool {
+  @knows(sides.if_false)
+    and @knows(sides.if_true)
+    and variable < min(@top(sides.if_false), @top(sides.if_true))
+    and (set == no_cases or sides.if_false != no_cases or sides.if_true != no_cases)
+    and every case: [Bool] {
+      @has(set, case)
+        == @has(if value_in(case, variable) { sides.if_true } else { sides.if_false }, case)
+    }
+}
 
 // Every set of the earlier diagram is still here, and means the same.
 pub spec fn Diagram.extends(self, earlier: Diagram) -> Bool {

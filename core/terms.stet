@@ -31,3 +31,5 @@ pub spec fn is_shortest_first(terms: [Term]) -> Bool {
 pub spec fn fits(term: [Literal], variable_count: Int) -> Bool {
   every literal in term { literal.variable < variable_count }
 }
+
+pub spec fn literal_count(terms: [Term]) -> Int { terms.sum(term => term.size) }
