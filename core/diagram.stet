@@ -2,7 +2,7 @@
 // depends on how intricate it is and not on how many cases it has, so a condition over a hundred
 // variables is usually no harder than one over ten.
 
-import ./terms { Literal, fits, matches, value_in }
+import ./terms { Literal, fits, matches, value_in, with_value }
 
 // A set of cases, as the position of its top node in a Diagram.
 pub type Cases = u32
@@ -79,6 +79,7 @@ pub fn Diagram.intersection(edit self, a: Cases, b: Cases) -> Cases {
   require a < @nodes.size, b < @nodes.size
   claim @extends(old self) and @knows(result)
   claim every case: [Bool] { @has(result, case) == (@has(a, case) and @has(b, case)) }
+  claim @top(result) >= min(@top(a), @top(b))
 
   @choose(a, b, no_cases)
 }
@@ -87,6 +88,7 @@ pub fn Diagram.union(edit self, a: Cases, b: Cases) -> Cases {
   require a < @nodes.size, b < @nodes.size
   claim @extends(old self) and @knows(result)
   claim every case: [Bool] { @has(result, case) == (@has(a, case) or @has(b, case)) }
+  claim @top(result) >= min(@top(a), @top(b))
 
   @choose(a, all_cases, b)
 }
@@ -287,4 +289,22 @@ proof fn ignores_earlier(
   require variable < nodes[set].variable, variable < case.size
   claim leads_to_true(nodes, set, case.with_item_at(variable, value))
     == leads_to_true(nodes, set, case)
+}
+
+// A set doesn't depend on any variable before its top one.
+pub proof fn ignores_variable(
+  diagram: Diagram,
+  set: Cases,
+  case: [Bool],
+  variable: Size,
+  value: Bool,
+) {
+  require diagram.knows(set), variable < diagram.top(set)
+  claim diagram.has(set, with_value(case, variable, value)) == diagram.has(set, case)
+  decreases set
+
+  if set >= 2 {
+    ignores_variable(diagram, diagram.nodes[set].if_false, case, variable, value)
+    ignores_variable(diagram, diagram.nodes[set].if_true, case, variable, value)
+  }
 }

@@ -33,3 +33,18 @@ pub spec fn fits(term: [Literal], variable_count: Int) -> Bool {
 }
 
 pub spec fn literal_count(terms: [Term]) -> Int { terms.sum(term => term.size) }
+
+pub spec fn with_value(case: [Bool], variable: Size, value: Bool) -> [Bool] {
+  claim result.size == max(case.size, variable + 1)
+  claim every each: Size {
+    value_in(result, each) == if each == variable { value } else { value_in(case, each) }
+  }
+
+  range_list(0, max(case.size, variable + 1))
+    .map(each => if each == variable { value } else { value_in(case, each) })
+}
+
+// Putting `broad` in the place of `term` loses no case, and adds no length.
+pub spec fn can_replace(broad: [Literal], term: [Literal]) -> Bool {
+  broad.size <= term.size and every literal in broad { term.has(literal) }
+}

@@ -3,9 +3,11 @@
 // It splits the cases by a variable. A term that's valid on both sides merges into one without that
 // variable, and any other term of a side keeps it. The cases are never listed one by one.
 
-import ../core/diagram { Cases, Diagram, all_cases, no_cases }
-import ../core/terms { Literal, Term }
-import ../core/tighten { Goal }
+part proofs/primes
+
+import ../core/diagram { Cases, Diagram, Node, all_cases, ignores_variable, no_cases }
+import ../core/terms { Literal, Term, can_replace, matches, value_in, with_value }
+import ../core/tighten { Goal, is_possible, is_valid }
 import ./budget { Budget, steps_per_lookup }
 
 // Terms are built as linked lists that share their tails. Equal terms have the same id.
@@ -25,13 +27,31 @@ type Merger {
 
 // Returns every broadest term that matches a wanted case. It fails if that takes too many steps.
 pub fn all_primes(take diagram: Diagram, goal: Goal, effort: Size) -> List<Term> {
+  proved require is_possible(diagram, goal)
+  claim if succeeds { has_every_prime(old diagram, goal, result) }
+
   var merger = Merger { diagram, budget: Budget.new(effort) }
   allowed = merger.diagram.difference(all_cases, goal.unwanted)
-  merger.primes(goal.wanted, allowed).map(id => merger.term(id))
+  spec before = merger.diagram
+  ids = merger.primes(goal.wanted, allowed)
+  primes = ids.map(id => merger.term(id))
+  prove every term: [Literal] {
+    if is_valid(old diagram, goal.unwanted, term) and touches(old diagram, goal.wanted, term) {
+      is_useful(before, goal.wanted, allowed, term)
+    }
+  }
+
+  primes
 }
 
 // Returns the broadest terms within `allowed` that match a case of `wanted`, which is part of it.
 fn Merger.primes(edit self, wanted: Cases, allowed: Cases) -> List<TermId> {
+  proved require @is_sound() and is_subset(@diagram, wanted, allowed)
+  claim if succeeds { @is_sound() and @extends(old self) }
+  claim if succeeds {
+    is_complete((old self).diagram, @links, wanted, allowed, result)
+  }
+
   if wanted == no_cases { return [] }
   if allowed == all_cases { return [empty_term] }
   if @solved.get((wanted, allowed)) is some(known) {
@@ -40,6 +60,8 @@ fn Merger.primes(edit self, wanted: Cases, allowed: Cases) -> List<TermId> {
   }
 
   variable = min(@diagram.nodes[wanted].variable, @diagram.nodes[allowed].variable)
+  prove @diagram.has(wanted, []) or wanted != all_cases
+  prove variable < @diagram.variable_count
   wanted_by_side = @diagram.split(wanted, variable)
   allowed_by_side = @diagram.split(allowed, variable)
 
@@ -49,36 +71,144 @@ fn Merger.primes(edit self, wanted: Cases, allowed: Cases) -> List<TermId> {
   mergeable = @diagram.intersection(wanted_on_either, allowed_on_both)
   @budget.spend_since(start, @diagram)
 
+  spec base = @diagram
+  proof memory_stays_right(old self, self)
+  proof sides_are_subsets(base, wanted, allowed, variable, wanted_by_side, allowed_by_side)
+
   // allow(may-not-terminate): Each level is for a later variable.
   var found = @primes(mergeable, allowed_on_both)
   merged = Set.of(found)
-  for value in [false, true] {
-    if allowed_by_side.side(value) == allowed_on_both { continue }
-    for rest in @primes(wanted_by_side.side(value), allowed_by_side.side(value)) {
+  prove stands_in(base, @links, mergeable, allowed_on_both, variable + 1, found)
+  spec after_merging = self
+  spec first = found
+  for done, value in [false, true] {
+    invariant @is_sound() and @extends(after_merging) and first.is_prefix_of(found)
+    invariant if done > 0 {
+      stands_in_for_side(base, @links, wanted_by_side, allowed_by_side, variable, false, found)
+    }
+
+    invariant if done > 1 {
+      stands_in_for_side(base, @links, wanted_by_side, allowed_by_side, variable, true, found)
+    }
+
+    spec earlier = self
+    spec found_earlier = found
+    if allowed_by_side.side(value) == allowed_on_both {
+      proof links_keep_meaning(after_merging.links, @links)
+      prove every term: [Literal] {
+        if is_useful(base, wanted_by_side.side(value), allowed_by_side.side(value), term) {
+          is_useful(base, mergeable, allowed_on_both, term)
+        }
+      }
+
+      proof lower_starts_are_looser(@links, variable)
+      prove stands_in_for_side(
+        base, @links, wanted_by_side, allowed_by_side, variable, value, found,
+      )
+      continue
+    }
+
+    rests = @primes(wanted_by_side.side(value), allowed_by_side.side(value))
+    prove stands_in(
+      base,
+      @links,
+      wanted_by_side.side(value),
+      allowed_by_side.side(value),
+      variable + 1,
+      rests,
+    )
+    spec solved_side = self
+    for at, rest in rests {
+      invariant @has_right_ids() and solved_side.links.is_prefix_of(@links)
+      invariant identical(@diagram, solved_side.diagram) and identical(@solved, solved_side.solved)
+      invariant found_earlier.is_prefix_of(found)
+      invariant every each in rests[..at] {
+        is_carried(@links, Literal { variable, value }, each, found)
+      }
+
       if not merged.has(rest) {
         found.push(@id_of(Link { first: Literal { variable, value }, rest }))
       }
     }
+
+    proof memory_stays_right(solved_side, self)
+    proof links_keep_meaning(earlier.links, @links)
+    proof links_keep_meaning(solved_side.links, @links)
+    proof side_is_carried(
+      base, @links, wanted_by_side, allowed_by_side, variable, value, rests, found,
+    )
   }
 
+  proof links_keep_meaning(after_merging.links, @links)
+  proof lower_starts_are_looser(@links, variable)
+  prove every term: [Literal] {
+    if is_useful(base, wanted, allowed, term) { has_part_of(@links, found, term, variable) }
+  } by {
+    useful_term_has_a_side(
+      base, wanted, allowed, variable, wanted_by_side, allowed_by_side, mergeable, allowed_on_both,
+      term,
+    )
+  }
+
+  prove is_complete(@diagram, @links, wanted, allowed, found)
   @budget.spend(steps_per_lookup * (1 + found.size))
   @solved[(wanted, allowed)] = found
   found
 }
 
 fn Merger.id_of(edit self, link: Link) -> TermId {
+  proved require @has_right_ids()
+  claim @has_right_ids() and (old @links).is_prefix_of(@links)
+  claim 0 < result <= @links.size and @links[result - 1] == link
+  claim identical(@diagram, old @diagram) and identical(@solved, old @solved)
+
   id = @ids.get_or_insert(link, @links.size + 1)
   if id > @links.size { @links.push(link) }
   id
 }
 
 fn Merger.term(self, id: TermId) -> Term {
+  claim every whole: [Literal] {
+    if is_part_of(@links, id, whole, 0) { can_replace(result, whole) }
+  }
+
   var term = Term(), rest = id
+  spec var from = 0
   while rest != empty_term {
+    invariant every whole: [Literal] {
+      if is_part_of(@links, id, whole, 0) {
+        is_part_of(@links, rest, whole, from)
+          and term.all_distinct(literal => literal)
+          and every literal in term { whole.has(literal) and literal.variable < from }
+      }
+    }
+
     link = @links[rest - 1]
     term.push(link.first)
     rest = link.rest
+    spec from = link.first.variable + 1
+  }
+
+  prove every whole: [Literal] {
+    if is_part_of(@links, id, whole, 0) { term.size <= whole.size }
+  } by {
+    pigeonhole(term, literal => literal, whole)
   }
 
   term
+}
+
+// The claims above are written in terms of these definitions.
+
+// One of the primes can replace any valid term that matches a wanted case.
+pub spec fn has_every_prime(diagram: Diagram, goal: Goal, primes: [Term]) -> Bool {
+  every term: [Literal] {
+    if is_valid(diagram, goal.unwanted, term) and touches(diagram, goal.wanted, term) {
+      any prime in primes { can_replace(prime, term) }
+    }
+  }
+}
+
+pub spec fn touches(diagram: Diagram, set: Cases, term: [Literal]) -> Bool {
+  any case: [Bool] { matches(term, case) and diagram.has(set, case) }
 }

@@ -2,7 +2,7 @@
 
 import ../core/diagram { Diagram }
 import ../core/terms { Term }
-import ../core/tighten { Goal }
+import ../core/tighten { Goal, is_possible }
 import ./budget { OutOfSteps }
 import ./charting { chart_of }
 import ./cover { find_cover }
@@ -15,6 +15,8 @@ pub data Proposal { terms: List<Term>, is_lower_bound: Bool }
 // Each stage may take `effort` steps, and works on its own copy of the diagram, so that the nodes
 // that it adds are freed when it ends.
 pub fn propose(diagram: Diagram, goal: Goal, effort: Size) -> Proposal {
+  proved require is_possible(diagram, goal)
+
   primes = all_primes(diagram, goal, effort) catch OutOfSteps(_) {
     return Proposal { terms: grow_terms(diagram, goal, effort), is_lower_bound: false }
   }
