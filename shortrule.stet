@@ -55,6 +55,11 @@ pub fn simplify_formula(
   claim result.has_nothing_to_spare(
     case => formulas.required(formula, dont_care, result.variables, case)
   )
+  claim if result.is_shortest {
+    result.has_no_shorter_rival(
+      case => formulas.required(formula, dont_care, result.variables, case)
+    )
+  }
 
   formulas.simplify(formula, dont_care, form, effort)
 }
@@ -72,6 +77,10 @@ pub fn simplify_table(
   claim if succeeds { result.agrees_with(case => tables.required(source, case)) }
   claim if succeeds {
     result.has_nothing_to_spare(case => tables.required(source, case))
+  }
+
+  claim if succeeds and result.is_shortest {
+    result.has_no_shorter_rival(case => tables.required(source, case))
   }
 
   tables.simplify(source, form, effort)

@@ -22,6 +22,9 @@ pub fn simplify(formula: Formula, dont_care: Formula, form: Form, effort: Size) 
   claim result.form == form
   claim result.agrees_with(case => required(formula, dont_care, result.variables, case))
   claim result.has_nothing_to_spare(case => required(formula, dont_care, result.variables, case))
+  claim if result.is_shortest {
+    result.has_no_shorter_rival(case => required(formula, dont_care, result.variables, case))
+  }
 
   var variables = List<Text>()
   add_names(formula, edit variables)

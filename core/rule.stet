@@ -2,11 +2,13 @@
 
 part proofs/rule
 
-import ../search/propose { propose }
+import ../search/propose { no_cover_is_shorter, propose }
 import ../syntax/formula_text
 import ./diagram { Diagram }
-import ./terms { Literal, Term, covers, fits, is_shortest_first, matches, value_in }
-import ./tighten { Goal, is_broadest, is_needed, is_possible, is_valid, tighten }
+import ./terms {
+  Literal, Term, covers, fits, is_shorter, is_shortest_first, literal_count, matches, value_in,
+}
+import ./tighten { Goal, covers_wanted, is_broadest, is_needed, is_possible, is_valid, tighten }
 
 pub type Form = or_of_ands | and_of_ors
 
@@ -81,6 +83,9 @@ pub fn find_rule(
   claim result.variables == variables and result.form == form
   claim result.agrees_with(case => required_by(old diagram, goal, case))
   claim result.has_nothing_to_spare(case => required_by(old diagram, goal, case))
+  claim if result.is_shortest {
+    result.has_no_shorter_rival(case => required_by(old diagram, goal, case))
+  }
 
   // An and-of-ors is the negation of an or-of-ands for the cases that should be false.
   to_cover = match form {
@@ -110,7 +115,17 @@ pub fn find_rule(
     literals_are_needed(diagram, goal, to_cover, form, cover, terms, at)
   }
 
-  Rule { variables, form, terms, is_shortest: proposal.shows_shortest(cover) }
+  is_shortest = proposal.shows_shortest(cover)
+  prove every rival: [Term] {
+    if is_shortest and agree(form, rival, case => required_by(old diagram, goal, case)) {
+      not is_shorter(rival, terms)
+    }
+  } by {
+    same_sizes_same_count(cover, terms)
+    rival_is_no_shorter(old diagram, goal, to_cover, form, proposal.terms, rival)
+  }
+
+  Rule { variables, form, terms, is_shortest }
 }
 
 fn negated(term: [Literal]) -> Term {
@@ -130,6 +145,13 @@ pub spec fn Rule.has_nothing_to_spare(self, required: fn([Bool]) -> Bool?) -> Bo
     not agree(@form, @terms.without(at), required) and every dropped in 0..term.size {
       not agree(@form, @terms.with_item_at(at, term.without(dropped)), required)
     }
+  }
+}
+
+// No list of terms that's right in this form is shorter than the rule's.
+pub spec fn Rule.has_no_shorter_rival(self, required: fn([Bool]) -> Bool?) -> Bool {
+  every rival: [Term] {
+    if agree(@form, rival, required) { not is_shorter(rival, @terms) }
   }
 }
 

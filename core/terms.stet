@@ -48,3 +48,8 @@ pub spec fn with_value(case: [Bool], variable: Size, value: Bool) -> [Bool] {
 pub spec fn can_replace(broad: [Literal], term: [Literal]) -> Bool {
   broad.size <= term.size and every literal in broad { term.has(literal) }
 }
+
+// Fewer terms, or as many terms and fewer literals.
+pub spec fn is_shorter(a: [Term], b: [Term]) -> Bool {
+  a.size < b.size or a.size == b.size and literal_count(a) < literal_count(b)
+}

@@ -55,6 +55,9 @@ pub fn simplify(source: Table, form: Form, effort: Size) -> Rule fails TableErro
   claim if succeeds { result.variables == source.variables and result.form == form }
   claim if succeeds { result.agrees_with(case => required(source, case)) }
   claim if succeeds { result.has_nothing_to_spare(case => required(source, case)) }
+  claim if succeeds and result.is_shortest {
+    result.has_no_shorter_rival(case => required(source, case))
+  }
 
   check_shape(source)
   var diagram = Diagram.new(source.variables.size)

@@ -1,4 +1,5 @@
-// Why a tight cover makes a rule with nothing to spare, in either form.
+// Why a tight cover makes a rule with nothing to spare, and a shortest cover a shortest rule, in
+// either form.
 
 part of rule
 
@@ -68,9 +69,42 @@ proof fn literals_are_needed(
   }
 }
 
+proof fn same_sizes_same_count(a: [Term], b: [Term]) {
+  require a.size == b.size, every at, term in a { term.size == b[at].size }
+  claim literal_count(a) == literal_count(b)
+
+  if not a.is_empty() { same_sizes_same_count(a[..a.size - 1], b[..b.size - 1]) }
+}
+
+// A rival and-of-ors turns into a cover of the same length, just as the rule came from one.
+proof fn rival_is_no_shorter(
+  diagram: Diagram,
+  goal: Goal,
+  to_cover: Goal,
+  form: Form,
+  shortest: [Term],
+  rival: [Term],
+) {
+  require is_possible(diagram, goal), is_turned(form, goal, to_cover, [], [])
+  require no_cover_is_shorter(diagram, to_cover, shortest)
+  require agree(form, rival, case => required_by(diagram, goal, case))
+  claim not is_shorter(rival, shortest)
+
+  spec cover = rival.map(term => if form == :or_of_ands { term } else { negated(term) })
+  prove is_turned(form, goal, to_cover, cover, rival)
+  same_sizes_same_count(cover, rival)
+  prove every case: [Bool] {
+    covers(cover, case) == (answer(form, rival, case) == (form == :or_of_ands))
+  }
+
+  prove covers_wanted(diagram, to_cover, cover)
+  prove every term in cover { is_valid(diagram, to_cover.unwanted, term) }
+}
+
 // It makes no difference how the required answers are described.
 pub proof fn restate(rule: Rule, first: fn([Bool]) -> Bool?, second: fn([Bool]) -> Bool?) {
   require every case: [Bool] { first(case) == second(case) }
   require rule.has_nothing_to_spare(first)
   claim rule.has_nothing_to_spare(second)
+  claim if rule.has_no_shorter_rival(first) { rule.has_no_shorter_rival(second) }
 }
