@@ -121,7 +121,6 @@ pub fn find_rule(
       not is_shorter(rival, terms)
     }
   } by {
-    same_sizes_same_count(cover, terms)
     rival_is_no_shorter(old diagram, goal, to_cover, form, proposal.terms, rival)
   }
 

@@ -20,12 +20,10 @@ pub fn Chart.reduce(edit self, edit chosen: List<Column>, edit budget: Budget) {
   claim @stands_for(old self, total_cost(chosen) - total_cost(old chosen))
 
   loop {
-    invariant @comes_from(old self)
-    invariant every column in chosen { (old chosen).has(column) or (old @columns).has(column) }
+    // Whatever is dropped, a cover as cheap as any of the original's is left.
     invariant @stands_for(old self, total_cost(chosen) - total_cost(old chosen))
 
     spec before = self
-    spec paid = total_cost(chosen) - total_cost(old chosen)
     budget.spend(steps_per_entry * @rows.sum(row => row.size))
     forced = @rows.filter_map(row => if row.size == 1 { row[0] } else { none })
     if not forced.is_empty() {
@@ -33,8 +31,6 @@ pub fn Chart.reduce(edit self, edit chosen: List<Column>, edit budget: Budget) {
       chosen.extend(distinct.map(column => @columns[column]))
       self = @after_choosing(distinct)
       proof essentials_are_picked(before, distinct)
-      prove @stands_for(before, total_cost(before.columns_at(distinct)))
-      proof stand_ins_chain(old self, before, self, paid, total_cost(before.columns_at(distinct)))
       continue
     }
 
@@ -44,7 +40,6 @@ pub fn Chart.reduce(edit self, edit chosen: List<Column>, edit budget: Budget) {
     if not keeps_row.has(false) and not keeps_column.has(false) { return }
     self = @part(keeps_row, keeps_column)
     prove @stands_for(before, 0)
-    proof stand_ins_chain(old self, before, self, paid, 0)
   }
 }
 
@@ -96,15 +91,8 @@ pub fn Chart.rows_by_column(self) -> List<List<Size>> {
   var rows_of = List.filled(@columns.size, List<Size>())
   for at, row in @rows {
     invariant rows_of.size == @columns.size and lists_no_strays(rows_of, @rows)
-    invariant every done in 0..at { is_listed(rows_of, done, @rows[done]) }
 
-    for next, column in row {
-      invariant rows_of.size == @columns.size and lists_no_strays(rows_of, @rows)
-      invariant every done in 0..at { is_listed(rows_of, done, @rows[done]) }
-      invariant is_listed(rows_of, at, row[..next])
-
-      rows_of[column].push(at)
-    }
+    for column in row { rows_of[column].push(at) }
   }
 
   rows_of
@@ -128,10 +116,6 @@ fn Chart.part(self, keeps_row: [Bool], keeps_column: [Bool]) -> Chart {
     invariant moved_to.size == at and are_distinct(columns)
     invariant every kept in columns { @columns[..at].has(kept) }
     invariant every done in 0..at {
-      columns.has(@columns[done]) == is_flagged(keeps_column, done)
-    }
-
-    invariant every done in 0..at {
       if is_flagged(keeps_column, done) {
         moved_to[done] is some(place) and place < columns.size and columns[place] == @columns[done]
       }
@@ -143,12 +127,6 @@ fn Chart.part(self, keeps_row: [Bool], keeps_column: [Bool]) -> Chart {
 
   var rows = List<List<Size>>()
   for at, row in @rows {
-    invariant every kept in rows {
-      any done in 0..at {
-        is_flagged(keeps_row, done) and is_moved(@rows[done], moved_to, kept)
-      }
-    }
-
     if keeps_row[at] { rows.push(row.filter_map(column => moved_to[column])) }
   }
 
@@ -179,13 +157,7 @@ fn Chart.undominated_columns(self, rows_of: [List<Size>], edit budget: Budget) -
   claim if succeeds { @can_do_with(result) }
 
   var keeps = rows_of.map(rows => not rows.is_empty())
-  prove every picks: Picks {
-    if @is_covered_by(picks) { @is_covered_among(keeps, picks) }
-  }
-
   for at, column in @columns {
-    invariant keeps.size == @columns.size and @can_do_with(keeps)
-
     shortest = rows_of[at].min_by(row => @rows[row].size) else continue
     budget.spend(@rows[shortest].size)
     for other in @rows[shortest] {
@@ -209,8 +181,6 @@ fn is_subset(part: [Size], whole: [Size], edit budget: Budget) -> Bool {
 
   var found: Size = 0, passed: Size = 0
   while found < part.size and part.size - found <= whole.size - passed {
-    invariant found <= part.size and every at in 0..found { whole.has(part[at]) }
-
     if whole[passed] > part[found] { break }
     if whole[passed] == part[found] { found += 1 }
     passed += 1

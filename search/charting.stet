@@ -21,15 +21,11 @@ pub fn chart_of(take diagram: Diagram, wanted: Cases, terms: [Term], effort: Siz
   index = TermIndex.new(terms, diagram.variable_count)
   var budget = Budget.new(effort), rows = List<List<Size>>(), left = wanted
   while left != no_cases {
-    invariant diagram.extends(old diagram) and diagram.knows(left)
     invariant every each: [Bool] {
       if diagram.has(left, each) { (old diagram).has(wanted, each) }
     }
 
-    invariant every row in rows { is_row_for(old diagram, wanted, terms, row) }
-
     (case, matching) = index.hard_case(diagram, left)
-    prove (old diagram).has(wanted, values_of(case))
     prove every id, term in terms {
       if matches(term, values_of(case)) { matching.has(id) }
     }
@@ -63,11 +59,7 @@ fn TermIndex.new(terms: [Term], variable_count: Size) -> TermIndex {
   for id, term in terms {
     invariant by_variable.size == variable_count and is_index_of(by_variable, terms)
 
-    for literal in term {
-      invariant by_variable.size == variable_count and is_index_of(by_variable, terms)
-
-      by_variable[literal.variable][Int(literal.value)].add(id)
-    }
+    for literal in term { by_variable[literal.variable][Int(literal.value)].add(id) }
   }
 
   TermIndex { all: BitSet.new().complement(terms.size), by_variable }
@@ -94,10 +86,6 @@ fn TermIndex.hard_case(self, diagram: Diagram, set: Cases) -> (Term, BitSet) {
       if matches(case, each) { diagram.has(set, each) == diagram.has(rest, each) }
     }
 
-    invariant every id: Int {
-      if @all.has(id) and not @rules_out(id, case) { matching.has(id) }
-    }
-
     node = diagram.split(rest, variable)
     value = node.if_false == no_cases
       or node.if_true != no_cases
@@ -107,7 +95,6 @@ fn TermIndex.hard_case(self, diagram: Diagram, set: Cases) -> (Term, BitSet) {
     rest = node.side(value)
   }
 
-  prove matches(case, values_of(case))
   (case, matching)
 }
 

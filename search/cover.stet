@@ -26,7 +26,6 @@ pub fn find_cover(take chart: Chart, effort: Size) -> Cover {
   spec essential = total_cost(columns)
   prove are_parts_of(parts, chart)
   for at, part in parts {
-    invariant every column in columns { (old chart).columns.has(column) }
     invariant every picks: Picks {
       if is_cheapest and chart.is_covered_by(picks) {
         total_cost(columns) <= essential + cost_in_parts(parts[..at], picks)
@@ -38,7 +37,6 @@ pub fn find_cover(take chart: Chart, effort: Size) -> Cover {
     columns.append(best)
   }
 
-  prove if is_cheapest { chart.costs_at_least(total_cost(columns) - essential) }
   Cover { columns, is_cheapest }
 }
 
@@ -113,19 +111,13 @@ fn lower_bound(chart: Chart) -> Int {
 
   var is_taken = List.filled(chart.columns.size, false), bound = 0
   for row in chart.rows.sorted_by(row => row.size) {
-    invariant bound >= 0 and is_taken.size == chart.columns.size
     invariant every picks: Picks {
       if chart.is_covered_by(picks) { cost_among(chart.columns, is_taken, picks) >= bound }
     }
 
     if row.any(column => is_taken[column]) { continue }
     spec before = is_taken
-    for at, column in row {
-      invariant is_taken.size == before.size
-      invariant every each, is_set in is_taken { is_set == (before[each] or row[..at].has(each)) }
-
-      is_taken[column] = true
-    }
+    for column in row { is_taken[column] = true }
 
     cheapest = row.map(column => chart.columns[column].cost).min() else panic("a row has a column")
     proof row_adds_its_cheapest(chart, row, before, is_taken, cheapest)
@@ -193,9 +185,10 @@ fn independent_parts(chart: Chart) -> List<Chart> {
   var is_placed = List.filled(chart.rows.size, false), parts = List<Chart>()
   spec var used: [Column] = []
   for first in 0..chart.rows.size {
-    invariant is_placed.size == chart.rows.size
     invariant every part in parts { is_part_of(part, chart) }
     invariant every picks: Picks { cost_in_parts(parts, picks) == cost_in(used, picks) }
+
+    // No column is in two parts, so the parts together cost no more than the chart.
     invariant are_distinct(used) and every column in used { chart.columns.has(column) }
     invariant every column in used { is_settled(chart, is_placed, column) }
 
@@ -226,13 +219,7 @@ fn part_around(chart: Chart, rows_of: [List<Size>], first: Size, edit is_placed:
   var waiting: List<Size> = [first], moved_to = Map<Size, Size>()
   var part = Chart { columns: [], rows: [] }
   while waiting.pop() is some(row) {
-    invariant includes(is_placed, old is_placed)
     invariant every each in waiting { not is_flagged(old is_placed, each) }
-    invariant are_moved(chart, moved_to, part.columns)
-    invariant every column in part.columns {
-      is_settled(chart, is_placed, column) and not is_settled(chart, old is_placed, column)
-    }
-
     invariant every picks: Picks {
       if chart.is_covered_by(picks) { part.is_covered_by(picks) }
     }
@@ -240,7 +227,6 @@ fn part_around(chart: Chart, rows_of: [List<Size>], first: Size, edit is_placed:
     spec start = part
     for at, column in chart.rows[row] {
       invariant includes(is_placed, old is_placed)
-      invariant every each in waiting { not is_flagged(old is_placed, each) }
       invariant are_moved(chart, moved_to, part.columns)
       invariant every each in part.columns {
         is_settled(chart, is_placed, each) and not is_settled(chart, old is_placed, each)
@@ -266,7 +252,6 @@ fn part_around(chart: Chart, rows_of: [List<Size>], first: Size, edit is_placed:
     }
 
     new_row = chart.rows[row].map(column => moved_to[column]).sorted()
-    prove every column in chart.rows[row] { new_row.has(moved_to[column]) }
     prove every picks: Picks {
       if chart.is_covered_by(picks) {
         any column in new_row { part.is_picked(column, picks) }

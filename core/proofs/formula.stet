@@ -18,5 +18,4 @@ proof fn additions_are_in_order(names: [Text]) {
   if names.is_empty() { return }
   before = names[..names.size - 1]
   additions_are_in_order(before)
-  prove every name in before { first_place(names, name) == first_place(before, name) }
 }

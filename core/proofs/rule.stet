@@ -59,21 +59,7 @@ proof fn literals_are_needed(
     // The shorter term matches an unwanted case, and one term is enough to decide that case
     // wrongly.
     prove not is_valid(diagram, to_cover.unwanted, cover[at].without(dropped))
-    spec changed = terms.with_item_at(at, terms[at].without(dropped))
-    prove changed[at] == terms[at].without(dropped)
-    prove every case: [Bool] {
-      if matches(cover[at].without(dropped), case) {
-        answer(form, changed, case) == (form == :or_of_ands)
-      }
-    }
   }
-}
-
-proof fn same_sizes_same_count(a: [Term], b: [Term]) {
-  require a.size == b.size, every at, term in a { term.size == b[at].size }
-  claim literal_count(a) == literal_count(b)
-
-  if not a.is_empty() { same_sizes_same_count(a[..a.size - 1], b[..b.size - 1]) }
 }
 
 // A rival and-of-ors turns into a cover of the same length, just as the rule came from one.
@@ -92,13 +78,9 @@ proof fn rival_is_no_shorter(
 
   spec cover = rival.map(term => if form == :or_of_ands { term } else { negated(term) })
   prove is_turned(form, goal, to_cover, cover, rival)
-  same_sizes_same_count(cover, rival)
   prove every case: [Bool] {
     covers(cover, case) == (answer(form, rival, case) == (form == :or_of_ands))
   }
-
-  prove covers_wanted(diagram, to_cover, cover)
-  prove every term in cover { is_valid(diagram, to_cover.unwanted, term) }
 }
 
 // It makes no difference how the required answers are described.

@@ -21,13 +21,6 @@ spec fn Chart.can_do_with(self, keeps: [Bool]) -> Bool {
   }
 }
 
-// The new row has each of the old one's columns that was kept, at its new position.
-spec fn is_moved(row: [Size], moved_to: [Size?], new_row: [Size]) -> Bool {
-  every column in row {
-    if column < moved_to.size and moved_to[column] is some(place) { new_row.has(place) }
-  }
-}
-
 pub proof fn fewer_cost_less(few: [Column], many: [Column], picks: Picks) {
   require are_distinct(few), every column in few { many.has(column) }
   require every column in many { column.cost >= 0 }
@@ -49,7 +42,6 @@ proof fn chosen_are_paid_for(all: [Column], rest: [Column], chosen: [Column]) {
     }
   } by {
     fewer_cost_less(rest + chosen, all, picks)
-    prove cost_in(chosen, picks) == total_cost(chosen)
   }
 }
 
@@ -63,11 +55,6 @@ proof fn essentials_are_picked(chart: Chart, essentials: [Size]) {
       every column in essentials { chart.is_picked(column, picks) }
     }
   }
-}
-
-proof fn stand_ins_chain(first: Chart, second: Chart, third: Chart, paid: Int, more: Int) {
-  require second.stands_for(first, paid), third.stands_for(second, more)
-  claim third.stands_for(first, paid + more)
 }
 
 pub proof fn cost_changes_by_one(columns: [Column], picks: Picks, column: Column) {

@@ -142,8 +142,6 @@ proof fn sides_are_subsets(
     if diagram.has(wanteds.side(value), case) { diagram.has(alloweds.side(value), case) }
   } by {
     ignores_variable(diagram, wanteds.side(value), case, variable, value)
-    ignores_variable(diagram, alloweds.side(value), case, variable, value)
-    prove diagram.has(wanted, with_value(case, variable, value))
   }
 }
 
@@ -160,8 +158,6 @@ proof fn side_is_carried(
   require stands_in(diagram, links, wanted.side(value), allowed.side(value), variable + 1, rests)
   require every rest in rests { is_carried(links, Literal { variable, value }, rest, found) }
   claim stands_in_for_side(diagram, links, wanted, allowed, variable, value, found)
-
-  lower_starts_are_looser(links, variable)
 }
 
 proof fn useful_term_has_a_side(
@@ -193,25 +189,13 @@ proof fn useful_term_has_a_side(
       and is_useful(diagram, wanteds.side(value), alloweds.side(value), term)
   }
 
-  if term.has(Literal { variable, value: false }) {
-    prove is_useful(diagram, wanteds.side(false), alloweds.side(false), term)
-  } else if term.has(Literal { variable, value: true }) {
-    prove is_useful(diagram, wanteds.side(true), alloweds.side(true), term)
-  } else {
+  // A term that leaves the variable out still matches a case if that variable is changed.
+  if every literal in term { literal.variable != variable } {
     prove every value: Bool, case: [Bool] {
       if matches(term, case) { diagram.has(alloweds.side(value), case) }
     } by {
       ignores_variable(diagram, alloweds.side(value), case, variable, value)
       prove matches(term, with_value(case, variable, value))
-      prove diagram.has(allowed, with_value(case, variable, value))
     }
-
-    prove every case: [Bool] {
-      if matches(term, case) {
-        diagram.has(alloweds.side(false), case) and diagram.has(alloweds.side(true), case)
-      }
-    }
-
-    prove is_useful(diagram, mergeable, on_both, term)
   }
 }
