@@ -78,11 +78,11 @@ fn Merger.primes(edit self, wanted: Cases, allowed: Cases) -> List<TermId> {
   // allow(may-not-terminate): Each level is for a later variable.
   var found = @primes(mergeable, allowed_on_both)
   merged = Set.of(found)
-  prove stands_in(base, @links, mergeable, allowed_on_both, variable + 1, found)
+  proof complete_stands_in(base, base, @links, mergeable, allowed_on_both, variable, found)
   spec after_merging = self
-  spec first = found
+  spec merged_ids = found
   for done, value in [false, true] {
-    invariant @is_sound() and @extends(after_merging) and first.is_prefix_of(found)
+    invariant @is_sound() and @extends(after_merging) and merged_ids.is_prefix_of(found)
     invariant if done > 0 {
       stands_in_for_side(base, @links, wanted_by_side, allowed_by_side, variable, false, found)
     }
@@ -91,56 +91,24 @@ fn Merger.primes(edit self, wanted: Cases, allowed: Cases) -> List<TermId> {
       stands_in_for_side(base, @links, wanted_by_side, allowed_by_side, variable, true, found)
     }
 
-    spec earlier = self
-    spec found_earlier = found
+    spec wanted_here = wanted_by_side.side(value)
+    spec allowed_here = allowed_by_side.side(value)
     if allowed_by_side.side(value) == allowed_on_both {
-      proof links_keep_meaning(after_merging.links, @links)
       prove every term: [Literal] {
-        if is_useful(base, wanted_by_side.side(value), allowed_by_side.side(value), term) {
+        if is_useful(base, wanted_here, allowed_here, term) {
           is_useful(base, mergeable, allowed_on_both, term)
         }
       }
 
-      proof lower_starts_are_looser(@links, variable)
-      prove stands_in_for_side(
-        base, @links, wanted_by_side, allowed_by_side, variable, value, found,
-      )
       continue
     }
 
+    spec before = @diagram
     rests = @primes(wanted_by_side.side(value), allowed_by_side.side(value))
-    prove stands_in(
-      base,
-      @links,
-      wanted_by_side.side(value),
-      allowed_by_side.side(value),
-      variable + 1,
-      rests,
-    )
-    spec solved_side = self
-    for at, rest in rests {
-      invariant @has_right_ids() and solved_side.links.is_prefix_of(@links)
-      invariant identical(@diagram, solved_side.diagram) and identical(@solved, solved_side.solved)
-      invariant found_earlier.is_prefix_of(found)
-      invariant every each in rests[..at] {
-        is_carried(@links, Literal { variable, value }, each, found)
-      }
-
-      if not merged.has(rest) {
-        found.push(@id_of(Link { first: Literal { variable, value }, rest }))
-      }
-    }
-
-    proof memory_stays_right(solved_side, self)
-    proof links_keep_meaning(earlier.links, @links)
-    proof links_keep_meaning(solved_side.links, @links)
-    proof side_is_carried(
-      base, @links, wanted_by_side, allowed_by_side, variable, value, rests, found,
-    )
+    proof complete_stands_in(base, before, @links, wanted_here, allowed_here, variable + 1, rests)
+    @add_unmerged(Literal { variable, value }, rests, merged, edit found)
   }
 
-  proof links_keep_meaning(after_merging.links, @links)
-  proof lower_starts_are_looser(@links, variable)
   prove every term: [Literal] {
     if is_useful(base, wanted, allowed, term) { has_part_of(@links, found, term, variable) }
   } by {
@@ -150,10 +118,39 @@ fn Merger.primes(edit self, wanted: Cases, allowed: Cases) -> List<TermId> {
     )
   }
 
-  prove is_complete(@diagram, @links, wanted, allowed, found)
+  proof stand_ins_are_complete(base, @diagram, @links, wanted, allowed, found)
   @budget.spend(steps_per_lookup * (1 + found.size))
   @solved[(wanted, allowed)] = found
   found
+}
+
+// Adds each of one side's terms to `found` with that side's literal in front, unless it has merged.
+fn Merger.add_unmerged(
+  edit self,
+  first: Literal,
+  rests: [TermId],
+  merged: Set<TermId>,
+  edit found: List<TermId>,
+) {
+  proved require @is_sound() and every id in merged { found.has(id) }
+  claim @is_sound() and @extends(old self) and (old found).is_prefix_of(found)
+  claim every term: [Literal] {
+    if term.has(first) and has_part_of(old @links, rests, term, first.variable + 1) {
+      has_part_of(@links, found, term, first.variable)
+    }
+  }
+
+  for at, rest in rests {
+    invariant @has_right_ids() and (old @links).is_prefix_of(@links)
+    invariant identical(@diagram, old @diagram) and identical(@solved, old @solved)
+    invariant (old found).is_prefix_of(found)
+    invariant every each in rests[..at] { is_carried(@links, first, each, found) }
+
+    if not merged.has(rest) { found.push(@id_of(Link { first, rest })) }
+  }
+
+  proof links_keep_meaning(old @links, @links)
+  proof memory_stays_right(old self, self)
 }
 
 fn Merger.id_of(edit self, link: Link) -> TermId {

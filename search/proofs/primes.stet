@@ -92,7 +92,13 @@ spec fn Merger.remembers_rightly(self) -> Bool {
 spec fn Merger.is_sound(self) -> Bool { @has_right_ids() and @remembers_rightly() }
 
 spec fn Merger.extends(self, earlier: Merger) -> Bool {
-  @diagram.extends(earlier.diagram) and earlier.links.is_prefix_of(@links)
+  @diagram.extends(earlier.diagram) and keeps_terms(earlier.links, @links)
+}
+
+spec fn keeps_terms(before: [Link], after: [Link]) -> Bool {
+  every id: TermId, term: [Literal], from: Int {
+    if is_part_of(before, id, term, from) { is_part_of(after, id, term, from) }
+  }
 }
 
 proof fn link_keeps_meaning(before: [Link], after: [Link], id: TermId, term: [Literal], from: Int) {
@@ -106,16 +112,12 @@ proof fn link_keeps_meaning(before: [Link], after: [Link], id: TermId, term: [Li
 
 proof fn links_keep_meaning(before: [Link], after: [Link]) {
   require before.is_prefix_of(after)
-  claim every id: TermId, term: [Literal], from: Int {
+  claim keeps_terms(before, after)
+
+  prove every id: TermId, term: [Literal], from: Int {
     if is_part_of(before, id, term, from) { is_part_of(after, id, term, from) }
   } by {
     link_keeps_meaning(before, after, id, term, from)
-  }
-}
-
-proof fn lower_starts_are_looser(links: [Link], variable: Size) {
-  claim every id: TermId, term: [Literal] {
-    if is_part_of(links, id, term, variable + 1) { is_part_of(links, id, term, variable) }
   }
 }
 
@@ -124,8 +126,34 @@ proof fn memory_stays_right(earlier: Merger, later: Merger) {
     later.extends(earlier),
     identical(later.solved, earlier.solved)
   claim later.remembers_rightly()
+}
 
-  links_keep_meaning(earlier.links, later.links)
+proof fn complete_stands_in(
+  earlier: Diagram,
+  later: Diagram,
+  links: [Link],
+  wanted: Cases,
+  allowed: Cases,
+  from: Int,
+  ids: [TermId],
+) {
+  require later.extends(earlier), earlier.knows(wanted), earlier.knows(allowed)
+  require is_complete(later, links, wanted, allowed, ids)
+  require from <= min(earlier.top(wanted), earlier.top(allowed))
+  claim stands_in(earlier, links, wanted, allowed, from, ids)
+}
+
+proof fn stand_ins_are_complete(
+  earlier: Diagram,
+  later: Diagram,
+  links: [Link],
+  wanted: Cases,
+  allowed: Cases,
+  ids: [TermId],
+) {
+  require later.extends(earlier), earlier.knows(wanted), earlier.knows(allowed)
+  require is_complete(earlier, links, wanted, allowed, ids)
+  claim is_complete(later, links, wanted, allowed, ids)
 }
 
 proof fn sides_are_subsets(
@@ -143,21 +171,6 @@ proof fn sides_are_subsets(
   } by {
     ignores_variable(diagram, wanteds.side(value), case, variable, value)
   }
-}
-
-proof fn side_is_carried(
-  diagram: Diagram,
-  links: [Link],
-  wanted: Node,
-  allowed: Node,
-  variable: Size,
-  value: Bool,
-  rests: [TermId],
-  found: [TermId],
-) {
-  require stands_in(diagram, links, wanted.side(value), allowed.side(value), variable + 1, rests)
-  require every rest in rests { is_carried(links, Literal { variable, value }, rest, found) }
-  claim stands_in_for_side(diagram, links, wanted, allowed, variable, value, found)
 }
 
 proof fn useful_term_has_a_side(
