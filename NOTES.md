@@ -18,6 +18,10 @@
 5. A variable that's listed as irrelevant never affects my new rule, and every variable that the
    rule doesn't use is listed.
 6. If I'm told that my rule is the shortest, no rule of that form is shorter.
+7. My rule's variables are my table's columns, or the names in my formulas, once each and in order
+   of first appearance.
+8. My rule's terms come shortest first.
+9. The text of my formula or table means what README.md says, or else it's refused.
 
 ## Other rules that a user would notice
 - A variable that's only in the `dont_care` formula is one of the rule's variables, and the rule may
@@ -29,4 +33,6 @@
   two backticks stand for one.
 - `a == b == c` is refused, since languages disagree about it. `a -> b -> c` is `a -> (b -> c)`.
 - In a table's text, `#` starts a comment, the result's column needs a name, and `else` comes last.
+- A row ends at its result and not at a line break, so it can be wrapped, or share a line. Digits
+  and dashes need no spaces between them, so `10` is two cells.
 - A `TableError` holds rows' positions from 0, and its message counts them from 1.

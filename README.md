@@ -86,13 +86,31 @@ without a panic:
   have that problem.
 - `irrelevant` lists exactly the variables that no term uses, and those never affect the rule's
   answer.
+- If `is_shortest` is true, no rule of that form that agrees with the input has fewer terms, or as
+  many terms and fewer variables in them.
+- `variables` is a table's columns. For a formula it's just the names in `formula` and then in
+  `dont_care`, each of them once, in order of first appearance.
+- A rule's terms come shortest first, and each literal's `variable` is a position in `variables`.
+  `holds` doesn't panic if it's given a value for each of those.
+
+The proofs start from a `Formula` or a `Table`, and stop at a `Rule` or a `TableError`, so they say
+nothing about text. They rely on the claims of Stet's own libraries.
 
 These are only tested:
-- Reading formulas and tables from text, and printing rules and errors.
-- How short a rule is, and `is_shortest`. They're compared with an exhaustive search, on every table
-  of three variables and on random ones of five.
-- That a call ends and doesn't panic. `holds` does panic if it's given the wrong number of values.
+- What text means. Drawn formulas, in every spelling and with tokens out of place, are compared with
+  a separate, slow reading of the operators above. Drawn tables are written out and read back, and a
+  row with a word lost or repeated has to be refused. Errors' places and messages rest on examples.
+- Printing. Drawn rules and names are read back, and errors rest on examples.
+- That the search finishes, so that `is_shortest` is ever true. It does on every table of three
+  variables, random ones of five and six, and formulas of fifteen in three parts, all of which are
+  also compared with an exhaustive search.
+- How short a rule is when `is_shortest` is false, on a few large inputs.
+- That the other calls end and don't panic. Indexes and sums that aren't proved safe are checked at
+  run time.
+
+`holds` checks on every call that it has the right number of values, and panics if it doesn't.
 
 ## Where things are
-shortrule.stet is the interface. core/ has the proved part, search/ proposes the terms that
-core/tighten.stet then makes right, and syntax/ reads and writes text.
+shortrule.stet is the interface, and has the claims about its calls. search/ proposes terms, and
+proves that a search which finishes has overlooked nothing shorter. core/tighten.stet then makes
+those terms right, and syntax/ reads and writes text. Lemmas are in core/proofs/ and search/proofs/.

@@ -24,6 +24,10 @@ test "digits and dashes need no spaces between them" {
   expect parse("a b c|x\r\n1-0|1\r\n") == parse("a b c | x\n1 - 0 | 1")
 }
 
+test "a row ends at its result, and not at a line break" {
+  expect parse("a b | x 1 0 | 1 0\n1 | 0") == parse("a b | x\n1 0 | 1\n0 1 | 0")
+}
+
 test "without an else row, nothing is assumed about unlisted cases" {
   expect parse("a | x\n1 | 1").otherwise is none
 }
