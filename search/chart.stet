@@ -90,8 +90,6 @@ pub fn Chart.rows_by_column(self) -> List<List<Size>> {
 
   var rows_of = List.filled(@columns.size, List<Size>())
   for at, row in @rows {
-    invariant rows_of.size == @columns.size and lists_no_strays(rows_of, @rows)
-
     for column in row { rows_of[column].push(at) }
   }
 

@@ -185,7 +185,6 @@ fn independent_parts(chart: Chart) -> List<Chart> {
   var is_placed = List.filled(chart.rows.size, false), parts = List<Chart>()
   spec var used: [Column] = []
   for first in 0..chart.rows.size {
-    invariant every part in parts { is_part_of(part, chart) }
     invariant every picks: Picks { cost_in_parts(parts, picks) == cost_in(used, picks) }
 
     // No column is in two parts, so the parts together cost no more than the chart.

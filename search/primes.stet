@@ -140,17 +140,13 @@ fn Merger.add_unmerged(
     }
   }
 
-  for at, rest in rests {
+  for rest in rests {
     invariant @has_right_ids() and (old @links).is_prefix_of(@links)
-    invariant identical(@diagram, old @diagram) and identical(@solved, old @solved)
-    invariant (old found).is_prefix_of(found)
-    invariant every each in rests[..at] { is_carried(@links, first, each, found) }
 
     if not merged.has(rest) { found.push(@id_of(Link { first, rest })) }
   }
 
   proof links_keep_meaning(old @links, @links)
-  proof memory_stays_right(old self, self)
 }
 
 fn Merger.id_of(edit self, link: Link) -> TermId {

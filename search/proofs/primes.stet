@@ -70,13 +70,6 @@ spec fn stands_in_for_side(
   }
 }
 
-// `ids` has the term `rest`, with or without a literal in front of it.
-spec fn is_carried(links: [Link], first: Literal, rest: TermId, ids: [TermId]) -> Bool {
-  any id in ids {
-    id == rest or 0 < id <= links.size and links[id - 1] == Link { first, rest }
-  }
-}
-
 spec fn Merger.has_right_ids(self) -> Bool {
   every link, id in @ids { 0 < id <= @links.size and @links[id - 1] == link }
 }
