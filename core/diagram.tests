@@ -1,3 +1,4 @@
+import random { Rng }
 import ./helpers { every_case, members_of, set_of, term_of }
 
 test "sets combine as bit masks do, and equal sets share a node" (a: u32, b: u32) {
@@ -38,4 +39,58 @@ test "a hundred variables need only a few nodes" {
 
   expect diagram.nodes.size < 500
   expect diagram.example(set) == List.filled(98, false) + [true, true]
+}
+
+// A set with `width` nodes for each variable, which lead at random to those of the next one.
+fn random_set(edit rng: Rng, edit diagram: Diagram, width: Size, ends: [Cases]) -> Cases {
+  var below = List.filled_by(width, at => ends[at % ends.size])
+  for variable in reverse 0..diagram.variable_count - 1 {
+    var others = copy below
+    rng.shuffle(edit others)
+    below = List.filled_by(width, at => {
+      diagram.join(Node { variable, if_false: below[at], if_true: others[at] })
+    })
+  }
+
+  below[0]
+}
+
+// Collects every pair of nodes that some case leads to, starting from two sets.
+fn add_pairs(diagram: Diagram, a: Cases, b: Cases, edit pairs: Set<(Cases, Cases)>) {
+  variable = min(diagram.nodes[a].variable, diagram.nodes[b].variable)
+  if variable == diagram.variable_count or pairs.has((a, b)) { return }
+  pairs.add((a, b))
+  for value in [false, true] {
+    // allow(may-not-terminate): Each level is for a later variable.
+    add_pairs(
+      diagram,
+      diagram.split(a, variable).side(value),
+      diagram.split(b, variable).side(value),
+      edit pairs,
+    )
+  }
+}
+
+test "combining two sets takes a few steps for each pair of nodes, however small the answer is" (
+  seed: u32,
+) {
+  var rng = random.new(seed), diagram = Diagram.new(2 + rng.below(40))
+  last = Literal { variable: diagram.variable_count - 1, value: true }
+  if_last = diagram.of_literal(last)
+  unless_last = diagram.difference(all_cases, if_last)
+  (first_ends, second_ends) = each(
+    ([if_last, no_cases], [unless_last, no_cases]),
+    ([if_last, all_cases], [unless_last, all_cases]),
+    ([if_last, no_cases], [if_last, all_cases]),
+  )
+
+  a = random_set(edit rng, edit diagram, 1 + rng.below(16), first_ends)
+  b = random_set(edit rng, edit diagram, 1 + rng.below(16), second_ends)
+  var pairs = Set<(Cases, Cases)>()
+  add_pairs(diagram, a, b, edit pairs)
+
+  start = diagram.work_done
+  (inside, outside) = each((b, no_cases), (all_cases, b), (no_cases, b))
+  _ = diagram.choose(a, inside, outside)
+  expect diagram.work_done - start <= 8 * pairs.size
 }
