@@ -107,6 +107,22 @@ pub fn Diagram.choose(edit self, test: Cases, inside: Cases, outside: Cases) -> 
   claim @extends(old self)
   claim is_right(@nodes, Choice { test, inside, outside, answer: result })
   claim terminates
+
+  @choose_part(test, inside, outside, @work_done)
+}
+
+// Does part of a `choose`, which began when `work_done` was `start`.
+fn Diagram.choose_part(
+  edit self,
+  test: Cases,
+  inside: Cases,
+  outside: Cases,
+  start: Size,
+) -> Cases {
+  require test < @nodes.size, inside < @nodes.size, outside < @nodes.size
+  claim @extends(old self)
+  claim is_right(@nodes, Choice { test, inside, outside, answer: result })
+  claim terminates
   decreases test + inside + outside
 
   if test == all_cases or inside == outside { return inside }
@@ -123,10 +139,10 @@ pub fn Diagram.choose(edit self, test: Cases, inside: Cases, outside: Cases) -> 
   outsides = @split(outside, variable)
 
   // allow(deep-input): Each level is for a later variable.
-  if_false = @choose(tests.if_false, insides.if_false, outsides.if_false)
-  if_true = @choose(tests.if_true, insides.if_true, outsides.if_true)
+  if_false = @choose_part(tests.if_false, insides.if_false, outsides.if_false, start)
+  if_true = @choose_part(tests.if_true, insides.if_true, outsides.if_true, start)
   answer = @join(Node { variable, if_false, if_true })
-  @remember(Choice { test, inside, outside, answer })
+  @remember(Choice { test, inside, outside, answer }, start)
   answer
 }
 
@@ -175,12 +191,15 @@ fn Diagram.join(edit self, node: Node) -> Cases {
   set
 }
 
-// The cache keeps one call for each slot, and grows in step with the diagram.
-fn Diagram.remember(edit self, choice: Choice) {
+// The cache keeps one call for each slot. It grows in step with the diagram, and also with the work
+// of one `choose`, which can meet far more pairs of nodes than there are nodes. If it lost most of
+// their answers, that work would be exponential.
+fn Diagram.remember(edit self, choice: Choice, start: Size) {
   proved require is_right(@nodes, choice)
   claim @nodes == old @nodes and @variable_count == old @variable_count
 
-  if @cache.size < @nodes.size { @cache.grow_to(2 * @nodes.size, blank_choice) }
+  needed = max(@nodes.size, @work_done - start)
+  if @cache.size < needed { @cache.grow_to(2 * needed, blank_choice) }
   slot = hash(choice.test, choice.inside, choice.outside) % @cache.size
   @cache[slot] = choice
   @work_done += 1
