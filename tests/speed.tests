@@ -26,3 +26,10 @@ test "two conditions with small diagrams are quickly found to exclude each other
   rule = shortrule.simplify_formula(:all_of([:any_of(bits), first, second]))
   expect rule.text() == "false"
 }
+
+fn pairs(count: Size) -> Text { List.filled_by(count, n => "(a{n} and b{n})").join(" or ") }
+
+test "a long or of pairs is quick with no effort too" {
+  rule = shortrule.simplify_formula(shortrule.parse_formula(pairs(500)), effort: 0)
+  expect rule.text() == pairs(500)
+}
