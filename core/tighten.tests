@@ -1,3 +1,5 @@
+import random
+import ./diagram { all_cases }
 import ./helpers { members_matching, set_of, term_of }
 
 type Variable = Int where 0 <= it < 5
@@ -36,4 +38,32 @@ test "any proposal ends up right, with nothing to spare" (
       expect members_matching([term[..dropped] + term[dropped + 1..]], 5) & unwanted != 0
     }
   }
+}
+
+// Terms over separate variables make a diagram with at most one node for each variable.
+test "each literal of the answer takes a few passes over the diagram, whatever was proposed" (
+  seed: u32,
+) {
+  var rng = random.new(seed), terms = List<Term>(), variable_count: Size = 0
+  longest = each(3, 80)
+  for _ in 0..1 + rng.below(240 / longest) {
+    size = 1 + rng.below(longest)
+    terms.push(List.filled_by(size, at => {
+      Literal { variable: variable_count + at, value: rng.below(2) == 0 }
+    }))
+
+    variable_count += size
+  }
+
+  var diagram = Diagram.new(variable_count), wanted = no_cases
+  for term in reverse terms {
+    matched = diagram.of_term(term)
+    wanted = diagram.union(matched, wanted)
+  }
+
+  goal = Goal { wanted, unwanted: diagram.difference(all_cases, wanted) }
+  proposal = terms.first_items(each(0, terms.size / 2, terms.size))
+  start = diagram.work_done
+  expect tighten(edit diagram, goal, proposal).sorted() == terms.sorted()
+  expect diagram.work_done - start <= 16 * terms.sum(term => term.size) * variable_count
 }
