@@ -29,7 +29,7 @@ const blank_choice = Choice { test: 0, inside: 0, outside: 0, answer: 0 }
 pub type Diagram {
   pub readonly variable_count: VariableCount,
   pub readonly nodes: List<Node>,
-  pub readonly work_done: Size = 0,  // How many calls of `choose` had to split their sets.
+  pub readonly work_done: Size = 0,  // How many times an operation had to split its sets.
   positions: Map<Node, Cases>,
   cache: List<Choice>,
 }
@@ -146,6 +146,51 @@ fn Diagram.choose_part(
   answer
 }
 
+// Returns the cases that would be in a set if they were changed to make a literal hold.
+pub fn Diagram.assuming(edit self, set: Cases, literal: Literal) -> Cases {
+  require set < @nodes.size, literal.variable < @variable_count
+  claim @extends(old self) and @is_assuming(set, literal, result)
+
+  var known = Map<Cases, Cases>()
+  @assume_part(set, literal, edit known)
+}
+
+fn Diagram.assume_part(
+  edit self,
+  set: Cases,
+  literal: Literal,
+  edit known: Map<Cases, Cases>,
+) -> Cases {
+  require set < @nodes.size, literal.variable < @variable_count
+  proved require every each, answer in known { @is_assuming(each, literal, answer) }
+  claim @extends(old self) and @is_assuming(set, literal, result)
+  claim every each, answer in known { @is_assuming(each, literal, answer) }
+  claim terminates
+  decreases set
+
+  node = @nodes[set]
+  if node.variable >= literal.variable {
+    side = @split(set, literal.variable).side(literal.value)
+    prove every case: [Bool] {
+      @has(side, with_value(case, literal.variable, literal.value)) == @has(side, case)
+    } by {
+      ignores_variable(self, side, case, literal.variable, literal.value)
+    }
+
+    return side
+  }
+
+  if known.get(set) is some(answer) { return answer }
+
+  // allow(deep-input): Each level is for a later variable.
+  if_false = @assume_part(node.if_false, literal, edit known)
+  if_true = @assume_part(node.if_true, literal, edit known)
+  answer = @join(Node { variable: node.variable, if_false, if_true })
+  known[set] = answer
+  @work_done += 1
+  answer
+}
+
 // Splits a set by a variable, which mustn't come after the first one that the set depends on.
 pub fn Diagram.split(self, set: Cases, variable: Size) -> Node {
   require set < @nodes.size, variable <= @nodes[set].variable
@@ -230,6 +275,19 @@ pub spec fn Diagram.is_split(self, set: Cases, variable: Int, sides: Node) -> Bo
     and every case: [Bool] {
       @has(set, case)
         == @has(if value_in(case, variable) { sides.if_true } else { sides.if_false }, case)
+    }
+}
+
+pub spec fn Diagram.is_assuming(self, set: Cases, literal: Literal, answer: Cases) -> Bool {
+  literal.variable < @variable_count
+    and @knows(set)
+    and @knows(answer)
+    and @top(answer) >= @top(set)
+    and every case: [Bool] {
+      @has(answer, case) == @has(set, with_value(case, literal.variable, literal.value))
+        and if value_in(case, literal.variable) == literal.value {
+          @has(answer, case) == @has(set, case)
+        }
     }
 }
 

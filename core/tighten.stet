@@ -1,8 +1,10 @@
 // Turns any list of terms into one that's right and has nothing to spare. Every rule passes through
 // here last, so the search that proposes the terms can only affect how short the rule is.
 
-import ./diagram { Cases, Diagram, no_cases }
-import ./terms { Literal, Term, covers, fits, is_shortest_first, matches, value_in }
+part proofs/tighten
+
+import ./diagram { Cases, Diagram, all_cases, no_cases }
+import ./terms { Literal, Term, covers, fits, is_shortest_first, matches, value_in, with_value }
 
 // The cases that the terms have to match, and those that they mustn't. The rest don't matter.
 pub data Goal { wanted: Cases, unwanted: Cases }
@@ -39,7 +41,7 @@ fn complete(edit diagram: Diagram, goal: Goal, proposal: [Term]) -> List<Term> {
 
     start = if next < proposal.size { proposal[next] } else { term_for(diagram.example(left)) }
     next += 1
-    if not avoids(edit diagram, goal.unwanted, start) { continue }
+    if not can_broaden(edit diagram, goal.unwanted, start) { continue }
 
     term = broaden(edit diagram, goal.unwanted, start)
     matched = diagram.of_term(term)
@@ -59,37 +61,86 @@ pub fn term_for(case: [Bool]) -> Term {
 pub fn broaden(edit diagram: Diagram, unwanted: Cases, start: [Literal]) -> Term {
   require unwanted < diagram.nodes.size
   claim diagram.extends(old diagram)
-  claim if is_valid(old diagram, unwanted, start) { is_broadest(old diagram, unwanted, result) }
+  claim if is_usable(old diagram, unwanted, start) { is_broadest(old diagram, unwanted, result) }
 
-  // Going backward keeps each test to the small part of the diagram below the earlier literals.
-  var term = copy start
+  // A literal can go if those before it and those kept after it exclude every unwanted case. Both
+  // halves are built a literal at a time, since a new set for each whole term would be quadratic.
+  to_exclude = left_by_prefixes(edit diagram, unwanted, start)
+  spec before = diagram
+  var term = copy start, later = all_cases
   for at in reverse 0..start.size {
+    invariant diagram.extends(before) and diagram.knows(later)
+    invariant at <= term.size and term[..at] == start[..at]
+    invariant every literal in term { start.has(literal) }
+    invariant every case: [Bool] { diagram.has(later, case) == matches(term[at..], case) }
+    invariant if is_usable(old diagram, unwanted, start) { is_valid(old diagram, unwanted, term) }
+
     // A literal that was needed stays needed, since dropping others only lets in more cases.
-    invariant every kept in at..term.size {
-      not is_valid(old diagram, unwanted, term.without(kept))
+    invariant if is_usable(old diagram, unwanted, start) {
+      every kept in at..term.size { not is_valid(old diagram, unwanted, term.without(kept)) }
     }
 
-    var shorter = copy term
-    _ = shorter.remove(at)
+    is_spare = are_disjoint(edit diagram, later, to_exclude[at])
+    spec shorter = term.without(at)
+    prove is_spare == is_valid(before, to_exclude[at], term[at + 1..])
+    prove shorter == start[..at] + term[at + 1..]
+    prove if is_usable(old diagram, unwanted, start) {
+      is_spare == is_valid(old diagram, unwanted, shorter)
+    }
+
     prove every kept in at..shorter.size {
       if is_valid(old diagram, unwanted, shorter.without(kept)) {
         is_valid(old diagram, unwanted, term.without(kept + 1))
       }
     }
 
-    if avoids(edit diagram, unwanted, shorter) { term = shorter }
+    if is_spare {
+      _ = term.remove(at)
+    } else {
+      single = diagram.of_literal(start[at])
+      later = diagram.intersection(single, later)
+    }
   }
 
   term
 }
 
-fn avoids(edit diagram: Diagram, unwanted: Cases, term: [Literal]) -> Bool {
+// Returns, for each literal, what's left of the unwanted cases if the literals before it hold.
+fn left_by_prefixes(edit diagram: Diagram, unwanted: Cases, term: [Literal]) -> List<Cases> {
+  require unwanted < diagram.nodes.size
+  claim diagram.extends(old diagram) and result.size == term.size
+  claim every at, set in result { is_left_by(diagram, unwanted, term, at, set) }
+
+  var sets = List<Cases>(), left = unwanted
+  for at, literal in term {
+    invariant diagram.extends(old diagram) and sets.size == at
+    invariant is_left_by(diagram, unwanted, term, at, left)
+    invariant every done, set in sets { is_left_by(diagram, unwanted, term, done, set) }
+
+    sets.push(left)
+    left = diagram.assuming(left, literal)
+    proof one_more_is_assumed(diagram, unwanted, term, at, sets[at], left)
+  }
+
+  sets
+}
+
+fn can_broaden(edit diagram: Diagram, unwanted: Cases, term: [Literal]) -> Bool {
   require unwanted < diagram.nodes.size
   claim diagram.extends(old diagram)
-  claim result == is_valid(old diagram, unwanted, term)
+  claim result == is_usable(old diagram, unwanted, term)
 
   matched = diagram.of_term(term)
-  overlap = diagram.intersection(matched, unwanted)
+  prove if matched != no_cases { diagram.has(matched, diagram.example(matched)) }
+  matched != no_cases and are_disjoint(edit diagram, matched, unwanted)
+}
+
+fn are_disjoint(edit diagram: Diagram, a: Cases, b: Cases) -> Bool {
+  require a < diagram.nodes.size, b < diagram.nodes.size
+  claim diagram.extends(old diagram)
+  claim result == every case: [Bool] { not (diagram.has(a, case) and diagram.has(b, case)) }
+
+  overlap = diagram.intersection(a, b)
   prove if overlap != no_cases { diagram.has(overlap, diagram.example(overlap)) }
   overlap == no_cases
 }
@@ -176,6 +227,14 @@ pub spec fn is_valid(diagram: Diagram, unwanted: Cases, term: [Literal]) -> Bool
   every case: [Bool] {
     if matches(term, case) { not diagram.has(unwanted, case) }
   }
+}
+
+spec fn can_match(term: [Literal]) -> Bool {
+  any case: [Bool] { matches(term, case) }
+}
+
+spec fn is_usable(diagram: Diagram, unwanted: Cases, term: [Literal]) -> Bool {
+  can_match(term) and is_valid(diagram, unwanted, term)
 }
 
 pub spec fn is_broadest(diagram: Diagram, unwanted: Cases, term: [Literal]) -> Bool {

@@ -1,5 +1,4 @@
 import random
-import ./diagram { all_cases }
 import ./helpers { members_matching, set_of, term_of }
 
 type Variable = Int where 0 <= it < 5
