@@ -1,4 +1,4 @@
-import ../core/helpers { every_term, members_matching, set_of }
+import ../core/helpers { every_term, members_matching, set_of, term_of }
 import ./budget { OutOfSteps }
 
 fn primes_of(wanted: u32, unwanted: u32, effort: Size) -> List<Term> {
@@ -26,4 +26,48 @@ test "merging stops when the budget runs out" {
   odd: u32 = 0x9669_6996
   expect primes_of(odd, ~odd, 1_000_000).size == 16
   expect primes_of(odd, ~odd, 100) fails OutOfSteps {}
+}
+
+test "primes that share a long tail can't outgrow the effort" {
+  // One of each pair is needed, and all of the tail, so there are 1,024 primes of 2,010 literals.
+  var diagram = Diagram.new(2020), unwanted = no_cases
+  for variable in reverse 20..2020 {
+    lacking = diagram.of_literal(Literal { variable, value: false })
+    unwanted = diagram.union(lacking, unwanted)
+  }
+
+  for pair in reverse 0..10 {
+    lacking = diagram.of_term(term_of("--".repeat(pair) + "00"))
+    unwanted = diagram.union(lacking, unwanted)
+  }
+
+  goal = Goal { wanted: diagram.of_term(term_of("1".repeat(2020))), unwanted }
+  expect all_primes(diagram, goal, 1_000_000) fails OutOfSteps {}
+}
+
+// The cases in which, for one of 8 pairs of variables that are far apart, both are true.
+fn far_pairs(edit diagram: Diagram, first: Size) -> Cases {
+  var set = no_cases
+  for variable in first..first + 8 {
+    both = diagram.of_term([variable, variable + 16].map(each => Literal {
+      variable: each,
+      value: true,
+    }))
+
+    set = diagram.union(set, both)
+  }
+
+  set
+}
+
+test "merging two sides whose overlap is huge stops with no effort" {
+  var diagram = Diagram.new(33)
+  first = diagram.of_literal(Literal { variable: 0, value: true })
+  inside = far_pairs(edit diagram, 1)
+  outside = far_pairs(edit diagram, 9)
+  set = diagram.choose(first, inside, outside)
+
+  var merger = Merger { diagram, budget: Budget.new(0) }
+  expect merger.primes(set, set) fails OutOfSteps {}
+  expect merger.diagram.nodes.size == diagram.nodes.size
 }
