@@ -6,7 +6,7 @@
 part proofs/primes
 
 import ../core/diagram { Cases, Diagram, Node, all_cases, ignores_variable, no_cases }
-import ../core/terms { Literal, Term, can_replace, matches, value_in, with_value }
+import ../core/terms { Literal, Term, can_replace, literal_count, matches, value_in, with_value }
 import ../core/tighten { Goal, is_possible, is_valid }
 import ./budget { Budget, steps_per_lookup }
 
@@ -29,6 +29,7 @@ type Merger {
 pub fn all_primes(take diagram: Diagram, goal: Goal, effort: Size) -> List<Term> {
   proved require is_possible(diagram, goal)
   claim if succeeds { has_every_prime(old diagram, goal, result) }
+  claim if succeeds { literal_count(result) <= effort }
 
   var merger = Merger { diagram, budget: Budget.new(effort) }
   allowed = merger.diagram.difference(all_cases, goal.unwanted)

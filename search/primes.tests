@@ -1,3 +1,4 @@
+import random
 import ../core/helpers { every_term, members_matching, set_of, term_of }
 import ./budget { OutOfSteps }
 
@@ -70,4 +71,23 @@ test "merging two sides whose overlap is huge stops with no effort" {
   var merger = Merger { diagram, budget: Budget.new(0) }
   expect merger.primes(set, set) fails OutOfSteps {}
   expect merger.diagram.nodes.size == diagram.nodes.size
+}
+
+test "merging does no more work on the diagram than the effort pays for" (seed: u32, effort: u16) {
+  var rng = random.new(seed), diagram = Diagram.new(16), wanted = no_cases, allowed = no_cases
+  for _ in 0..rng.below(30) {
+    matched = diagram.of_term(List.filled_by(4, _ => {
+      Literal { variable: rng.below(16), value: rng.below(2) == 0 }
+    }))
+
+    allowed = diagram.union(allowed, matched)
+    if rng.below(4) > 0 { wanted = diagram.union(wanted, matched) }
+  }
+
+  var merger = Merger { diagram, budget: Budget.new(effort) }
+  _ = merger.primes(wanted, allowed) catch OutOfSteps(_) {}
+
+  // Work is counted as it ends, and a split for each variable may be under way.
+  work = merger.diagram.work_done - diagram.work_done
+  expect work <= effort / steps_per_lookup + diagram.variable_count
 }
