@@ -108,20 +108,37 @@ pub fn Diagram.choose(edit self, test: Cases, inside: Cases, outside: Cases) -> 
   claim is_right(@nodes, Choice { test, inside, outside, answer: result })
   claim terminates
 
-  @choose_part(test, inside, outside, @work_done)
+  @choose_within(test, inside, outside, Size.largest()) else panic("no call does that much work")
 }
 
-// Does part of a `choose`, which began when `work_done` was `start`.
+// Like `choose`, but gives up and returns none once it has added `limit` to `work_done`.
+pub fn Diagram.choose_within(
+  edit self,
+  test: Cases,
+  inside: Cases,
+  outside: Cases,
+  limit: Size,
+) -> Cases? {
+  require test < @nodes.size, inside < @nodes.size, outside < @nodes.size
+  claim @extends(old self)
+  claim if result is some(answer) { is_right(@nodes, Choice { test, inside, outside, answer }) }
+  claim terminates
+
+  @choose_part(test, inside, outside, @work_done, limit)
+}
+
+// Does part of a `choose_within`, which began when `work_done` was `start`.
 fn Diagram.choose_part(
   edit self,
   test: Cases,
   inside: Cases,
   outside: Cases,
   start: Size,
-) -> Cases {
+  limit: Size,
+) -> Cases? {
   require test < @nodes.size, inside < @nodes.size, outside < @nodes.size
   claim @extends(old self)
-  claim is_right(@nodes, Choice { test, inside, outside, answer: result })
+  claim if result is some(answer) { is_right(@nodes, Choice { test, inside, outside, answer }) }
   claim terminates
   decreases test + inside + outside
 
@@ -132,6 +149,7 @@ fn Diagram.choose_part(
   slot = hash(test, inside, outside) % @cache.size
   seen = @cache[slot]
   if seen.test == test and seen.inside == inside and seen.outside == outside { return seen.answer }
+  if @work_done - start >= limit { return none }
 
   variable = min(@nodes[test].variable, min(@nodes[inside].variable, @nodes[outside].variable))
   tests = @split(test, variable)
@@ -139,8 +157,8 @@ fn Diagram.choose_part(
   outsides = @split(outside, variable)
 
   // allow(deep-input): Each level is for a later variable.
-  if_false = @choose_part(tests.if_false, insides.if_false, outsides.if_false, start)
-  if_true = @choose_part(tests.if_true, insides.if_true, outsides.if_true, start)
+  if_false = try @choose_part(tests.if_false, insides.if_false, outsides.if_false, start, limit)
+  if_true = try @choose_part(tests.if_true, insides.if_true, outsides.if_true, start, limit)
   answer = @join(Node { variable, if_false, if_true })
   @remember(Choice { test, inside, outside, answer }, start)
   answer

@@ -35,7 +35,7 @@ pub fn all_primes(take diagram: Diagram, goal: Goal, effort: Size) -> List<Term>
   allowed = merger.diagram.difference(all_cases, goal.unwanted)
   spec before = merger.diagram
   ids = merger.primes(goal.wanted, allowed)
-  primes = ids.map(id => merger.term(id))
+  primes = merger.terms(ids, effort)
   prove every term: [Literal] {
     if is_valid(old diagram, goal.unwanted, term) and touches(old diagram, goal.wanted, term) {
       is_useful(before, goal.wanted, allowed, term)
@@ -66,11 +66,10 @@ fn Merger.primes(edit self, wanted: Cases, allowed: Cases) -> List<TermId> {
   wanted_by_side = @diagram.split(wanted, variable)
   allowed_by_side = @diagram.split(allowed, variable)
 
-  start = @diagram.work_done
-  allowed_on_both = @diagram.intersection(allowed_by_side.if_false, allowed_by_side.if_true)
-  wanted_on_either = @diagram.union(wanted_by_side.if_false, wanted_by_side.if_true)
-  mergeable = @diagram.intersection(wanted_on_either, allowed_on_both)
-  @budget.spend_since(start, @diagram)
+  allowed_on_both =
+    @budget.intersection(edit @diagram, allowed_by_side.if_false, allowed_by_side.if_true)
+  wanted_on_either = @budget.union(edit @diagram, wanted_by_side.if_false, wanted_by_side.if_true)
+  mergeable = @budget.intersection(edit @diagram, wanted_on_either, allowed_on_both)
 
   spec base = @diagram
   proof memory_stays_right(old self, self)
@@ -160,6 +159,32 @@ fn Merger.id_of(edit self, link: Link) -> TermId {
   if id > @links.size { @links.push(link) }
   id
 }
+
+// Terms that share a long tail are cheap to find, so writing them out has a budget of its own.
+fn Merger.terms(self, ids: [TermId], effort: Size) -> List<Term> {
+  claim if succeeds { result.size == ids.size and literal_count(result) <= effort }
+  claim if succeeds {
+    every at, id in ids {
+      every whole: [Literal] {
+        if is_part_of(@links, id, whole, 0) { can_replace(result[at], whole) }
+      }
+    }
+  }
+
+  var budget = Budget.new(effort), terms = List<Term>()
+  for at, id in ids {
+    invariant terms.size == at and literal_count(terms) + budget.left <= effort
+
+    term = @term(id)
+    budget.spend(steps_per_literal * term.size)
+    terms.push(term)
+  }
+
+  terms
+}
+
+// A literal is read from a link, and then stored and indexed.
+const steps_per_literal = 8
 
 fn Merger.term(self, id: TermId) -> Term {
   claim every whole: [Literal] {
