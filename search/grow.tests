@@ -42,3 +42,16 @@ test "a case whose share is too small for a float still gets a term" {
   unwanted = diagram.of_term(term_of("0".repeat(7) + "1" + "0".repeat(1192)))
   expect grow_terms(diagram, Goal { wanted, unwanted }, 1_000_000_000) == [term_of("-------0")]
 }
+
+test "the rule behind observations of 1,100 variables is found" {
+  hidden = term_of("---1-------------0")
+  var rng = random.new(0), diagram = Diagram.new(1100), wanted = no_cases, unwanted = no_cases
+  for _ in 0..80 {
+    case = List.filled_by(1100, _ => rng.below(2) == 1)
+    only = diagram.of_term(term_for(case))
+    edit side = if term_matches(hidden, case) { wanted } else { unwanted }
+    side = diagram.union(side, only)
+  }
+
+  expect grow_terms(diagram, Goal { wanted, unwanted }, 100_000_000) == [hidden]
+}
