@@ -55,3 +55,21 @@ test "the rule behind observations of 1,100 variables is found" {
 
   expect grow_terms(diagram, Goal { wanted, unwanted }, 100_000_000) == [hidden]
 }
+
+fn grown_from(observations: [(u8, Bool)], padding: Size) -> List<Term> {
+  var diagram = Diagram.new(8 + padding), wanted = no_cases, unwanted = no_cases
+  for bits, result in Map.of_pairs(observations) {
+    case = List.filled_by(8 + padding, variable => variable < 8 and (bits >> variable) & 1 == 1)
+    only = diagram.of_term(term_for(case))
+    edit side = if result { wanted } else { unwanted }
+    side = diagram.union(side, only)
+  }
+
+  grow_terms(diagram, Goal { wanted, unwanted }, Size.largest())
+}
+
+test "columns that never vary make no difference to the terms, however many there are" (seed: u32) {
+  var rng = random.new(seed)
+  observations = List.filled_by(12, _ => (u8(rng.below(256)), rng.below(2) == 0))
+  expect grown_from(observations, rng.below(2500)) == grown_from(observations, 0)
+}
