@@ -55,17 +55,19 @@ fn grow_term(edit diagram: Diagram, goal: Goal, edit budget: Budget) -> Term {
 // The information gain of Quinlan's FOIL: how much a literal raises the odds that a matched case is
 // wanted, weighted by how many wanted cases it keeps.
 fn gain(good: Shares, bad: Shares, literal: Literal) -> F64 {
+  shift = bad.exponent - good.exponent
   kept = good.with_literal(literal)
-  purity = kept / (kept + bad.with_literal(literal))
-  score = kept * (purity.ln() - (good.whole / (good.whole + bad.whole)).ln())
+  purity = kept / (kept + bad.with_literal(literal).ldexp(shift))
+  score = kept * (purity.ln() - (good.whole / (good.whole + bad.whole.ldexp(shift))).ln())
 
-  // A share can be too small for a float. Any literal is safe to choose, so that one goes last.
+  // One set can be too small beside the other for a float. Any literal is safe to choose, so one
+  // that has no score goes last.
   if score.is_finite() { score } else { -F64.infinity() }
 }
 
-// A set's size as a fraction of all cases. A variable's lean is how much more of that fraction has
-// the variable true than has it false.
-data Shares { whole: F64, leans: List<F64> }
+// A set's size as a fraction of all cases, in units of 2^exponent. A variable's lean is how much
+// more of that fraction has the variable true than has it false.
+data Shares { whole: F64, leans: List<F64>, exponent: Int }
 
 fn Shares.with_literal(self, literal: Literal) -> F64 {
   lean = @leans[literal.variable]
@@ -73,32 +75,49 @@ fn Shares.with_literal(self, literal: Literal) -> F64 {
 }
 
 fn shares_of(diagram: Diagram, set: Cases, edit budget: Budget) -> Shares {
-  var sizes = Map.of_pairs([(no_cases, 0.0), (all_cases, 1.0)])
+  var sizes = Map.of_pairs([
+    (no_cases, Fraction { digits: 0.0, exponent: -diagram.variable_count }),
+    (all_cases, Fraction { digits: 1.0, exponent: 0 }),
+  ])
   whole = measure(diagram, set, edit sizes)
   budget.spend(steps_per_lookup * sizes.size + diagram.variable_count)
 
   // `sizes` has children before their parents. Going backward, find what fraction of all cases
-  // reaches each node.
+  // reaches each node, scaled so that multiplying by the node's digits gives the units of `whole`.
   var leans = List.filled(diagram.variable_count, 0.0), reaching = Map.of_pairs([(set, 1.0)])
   for at in reverse sizes.keys()[2..] {
     node = diagram.nodes[at]
     half = reaching[at] / 2.0
-    leans[node.variable] += half * (sizes[node.if_true] - sizes[node.if_false])
-    reaching.get_or_insert(node.if_false, 0.0) += half
-    reaching.get_or_insert(node.if_true, 0.0) += half
+    exponent = sizes[at].exponent
+    for (child, sign) in [(node.if_false, -1.0), (node.if_true, 1.0)] {
+      size = sizes[child]
+      passed = half.ldexp(size.exponent - exponent)
+      leans[node.variable] += sign * passed * size.digits
+      reaching.get_or_insert(child, 0.0) += passed
+    }
   }
 
-  Shares { whole, leans }
+  Shares { whole: whole.digits, leans, exponent: whole.exponent }
+}
+
+// Stands for digits * 2^exponent. One case of 1,100 variables is too small a fraction for a float.
+data Fraction { digits: F64, exponent: Int }
+
+fn mean(a: Fraction, b: Fraction) -> Fraction {
+  unit = max(a.exponent, b.exponent)
+  sum = a.digits.ldexp(a.exponent - unit) + b.digits.ldexp(b.exponent - unit)
+  (digits, exponent) = (sum / 2.0).frexp()
+  Fraction { digits, exponent: unit + exponent }
 }
 
 // Returns a set's size as a fraction of all cases, and records it for each of its nodes.
-fn measure(diagram: Diagram, set: Cases, edit sizes: Map<Cases, F64>) -> F64 {
+fn measure(diagram: Diagram, set: Cases, edit sizes: Map<Cases, Fraction>) -> Fraction {
   if sizes.get(set) is some(size) { return size }
   node = diagram.nodes[set]
 
   // allow(may-not-terminate): Each level is for a later variable.
   size =
-    (measure(diagram, node.if_false, edit sizes) + measure(diagram, node.if_true, edit sizes)) / 2.0
+    mean(measure(diagram, node.if_false, edit sizes), measure(diagram, node.if_true, edit sizes))
   sizes[set] = size
   size
 }

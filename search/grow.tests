@@ -8,7 +8,7 @@ test "a literal's share is the fraction of all cases that it keeps" (members: u3
   shares = shares_of(diagram, set, edit budget)
   literal = Literal { variable: each(0..5), value: each(false, true) }
   kept = members_matching([[literal]], 5) & u64(members)
-  expect shares.with_literal(literal) == F64(kept.count_ones()) / 32.0
+  expect shares.with_literal(literal).ldexp(shares.exponent) == F64(kept.count_ones()) / 32.0
 }
 
 test "grown terms cover the wanted cases, and no unwanted ones" (values: u32, cares: u32) {
