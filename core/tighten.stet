@@ -157,9 +157,11 @@ fn drop_spare_terms(edit diagram: Diagram, goal: Goal, terms: [Term]) -> List<Te
 
   firsts = first_covered(edit diagram, goal.wanted, terms)
   spec before = diagram
-  var kept = List<Term>(), covered = no_cases
+  var last_first = List<Term>(), covered = no_cases
+  spec var kept: [Term] = []
   for at, term in reverse terms {
     invariant diagram.extends(before) and diagram.knows(covered)
+    invariant last_first.reversed() == kept
     invariant every case: [Bool] { diagram.has(covered, case) == covers(kept, case) }
     invariant covers_wanted(old diagram, goal, terms[..at] + kept)
     invariant every k in 0..kept.size { is_needed(old diagram, goal, terms[..at] + kept, at + k) }
@@ -172,10 +174,13 @@ fn drop_spare_terms(edit diagram: Diagram, goal: Goal, terms: [Term]) -> List<Te
     prove diagram.has(only_here, diagram.example(only_here))
     matched = diagram.of_term(term)
     covered = diagram.union(covered, matched)
-    kept.insert(0, term)
+    last_first.push(term)
+    spec kept = [term] + kept
   }
 
-  kept
+  last_first.reverse()
+  prove last_first == kept
+  last_first
 }
 
 // Returns, for each term, the wanted cases that it matches and no earlier term does.
