@@ -28,6 +28,14 @@ test "a row ends at its result, and not at a line break" {
   expect parse("a b | x 1 0 | 1 0\n1 | 0") == parse("a b | x\n1 0 | 1\n0 1 | 0")
 }
 
+test "a row with no result doesn't take one from the next line" {
+  expect parse("a b | x\n1 0 |\n0 1 1 | 1\nelse | 0") fails _
+}
+
+test "a comment doesn't hide the rows after it in text whose lines end with a bare CR" {
+  expect parse("a b | x\r- - | -\r1 1 | 1 # both\r1 0 | 0\r") fails _
+}
+
 test "without an else row, nothing is assumed about unlisted cases" {
   expect parse("a | x\n1 | 1").otherwise is none
 }
