@@ -96,3 +96,60 @@ test "a row with any one word lost or repeated is refused" (seed: u32) {
     }
   }
 }
+
+fn cell_of(word: Str) -> Cell? {
+  if word == "-" { return :either }
+  if for_yes.has(word) { return :yes }
+  if for_no.has(word) { :no } else { none }
+}
+
+table outcome_of(cell: Cell) -> Outcome {
+  :no     => :no
+  :yes    => :yes
+  :either => :dont_care
+}
+
+// Reads each line by itself, as a person would. Returns none if one of them isn't a row.
+fn table_of(variables: [Text], lines: [List<Text>]) -> Table? {
+  var source = Table { variables, rows: [] }
+  for words in lines.filter(each => not each.is_empty()) {
+    if source.otherwise is not none or words.size < 2 or words[words.size - 2] != "|" {
+      return none
+    }
+
+    outcome = outcome_of(try cell_of(words[words.size - 1]))
+    before_bar = words[..words.size - 2]
+    if before_bar is [word] and word.equals_no_case_ascii("else") {
+      source.otherwise = outcome
+      continue
+    }
+
+    cells = before_bar.filter_map(word => cell_of(word))
+    if cells.size != before_bar.size or cells.size != variables.size { return none }
+    source.rows.push(Row { cells, outcome })
+  }
+
+  source
+}
+
+test "rows with any slips mean what each line says, or are refused" (seed: u32) {
+  var rng = random.new(seed)
+  for _ in 0..50 {
+    (source, lines) = random_table(edit rng)
+    var rows = copy lines[1..]
+    for _ in 0..rng.below(4) {
+      if rows.is_empty() { break }
+      line = rng.below(rows.size)
+      if rows[line].is_empty() { continue }
+      at = rng.below(rows[line].size)
+      word = if rng.below(4) == 0 { rows[line][at] } else { rows[line].remove(at) }
+      if rng.below(4) == 0 { continue }
+      edit near = rows[(line + rng.below(3) - 1).clamp(0, rows.size - 1)]
+      near.insert(pick(edit rng, [0, near.size, rng.below(near.size + 1)]), word)
+    }
+
+    text = text_of(edit rng, lines[..1] + rows)
+    read = shortrule.parse_table(text) catch _ { none }
+    expect read == table_of(source.variables, rows)
+  }
+}
