@@ -33,6 +33,6 @@
   two backticks stand for one.
 - `a == b == c` is refused, since languages disagree about it. `a -> b -> c` is `a -> (b -> c)`.
 - In a table's text, `#` starts a comment, the result's column needs a name, and `else` comes last.
-- A row ends at its result and not at a line break, so it can be wrapped, or share a line. Digits
-  and dashes need no spaces between them, so `10` is two cells.
+- A table's lines end with LF or CR LF. Digits and dashes need no spaces between them, so `10` is
+  two cells.
 - A `TableError` holds rows' positions from 0, and its message counts them from 1.

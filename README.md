@@ -48,11 +48,12 @@ demo/main.stet is another program to start from.
 tightest: `not` or `!`; `==` and `!=`; `and` or `&&`; `or` or `||`; and `->` for "implies". A name
 is a word such as `user.is_admin`, or any text in backticks, such as `` `age > 18` ``.
 
-**Tables** have 1, 0, yes, no, true or false in each cell. A dash means "either" before the bar, and
-"doesn't matter" after it. Rows may overlap, and their order makes no difference. A case that one
-row gives as true or false matters, even if another row has a dash for it. A table is refused if it
-gives a case as both true and false, or leaves one out and has no `else` row. The error shows such
-a case. For a table of everything that was ever observed, end with `else | -`.
+**Tables** have a line for the heading and one for each row, with 1, 0, yes, no, true or false in
+each cell. A dash means "either" before the bar, and "doesn't matter" after it. Rows may overlap,
+and their order makes no difference. A case that one row gives as true or false matters, even if
+another row has a dash for it. A table is refused if it gives a case as both true and false, or
+leaves one out and has no `else` row. The error shows such a case. For a table of everything that
+was ever observed, end with `else | -`.
 
 ## How short, and how fast
 The package merges cases into the broadest valid terms, takes the essential ones, and searches for
@@ -98,8 +99,9 @@ nothing about text. They rely on the claims of Stet's own libraries.
 
 These are only tested:
 - What text means. Drawn formulas, in every spelling and with tokens out of place, are compared with
-  a separate, slow reading of the operators above. Drawn tables are written out and read back, and a
-  row with a word lost or repeated has to be refused. Errors' places and messages rest on examples.
+  a separate, slow reading of the operators above. Drawn tables are written out and read back, and
+  rows with words lost, repeated or moved are compared with a reading of each line by itself.
+  Errors' places and messages rest on examples.
 - Printing. Drawn rules and names are read back, and errors rest on examples.
 - That the search finishes, so that `is_shortest` is ever true. It does on every table of three
   variables, random ones of five and six, and formulas of fifteen in three parts, all of which are

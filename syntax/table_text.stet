@@ -17,6 +17,7 @@ pub fn parse(text: Str) -> Table fails ParseError {
   var rows = List<Row>()
   while input.skip_to_token() is not none {
     if eat_keyword(edit input, "else") {
+      expect_more(input, "a |")
       input.expect_token("|")
       otherwise = read_outcome(edit input)
       if input.skip_to_token() is not none { fail input.error("the else row has to come last") }
@@ -34,16 +35,23 @@ fn read_heading(edit input: Scanner) -> List<Text> {
   var variables = List<Text>()
   while not input.eat_token("|") {
     variables.push(read_name(edit input) else fail input.error("expected a variable or a |"))
+    expect_more(input, "a variable or a |")
   }
 
+  expect_more(input, "a name for the result")
   if read_name(edit input) is none { fail input.error("expected a name for the result") }
+  expect_line_end(input)
   variables
 }
 
 fn read_row(edit input: Scanner, width: Size) -> Row {
   start = input.offset()
   var cells = List<Cell>()
-  while not input.eat_token("|") { cells.push(read_cell(edit input)) }
+  while not input.eat_token("|") {
+    cells.push(read_cell(edit input))
+    expect_more(input, "a cell or a |")
+  }
+
   if cells.size != width {
     fail input.error_at(
       start,
@@ -54,8 +62,13 @@ fn read_row(edit input: Scanner, width: Size) -> Row {
   Row { cells, outcome: read_outcome(edit input) }
 }
 
+const cell_words = "1, 0, yes, no, true, false or a dash"
+
 fn read_outcome(edit input: Scanner) -> Outcome {
-  match read_cell(edit input) {
+  expect_more(input, cell_words)
+  cell = read_cell(edit input)
+  expect_line_end(input)
+  match cell {
     :no => :no
     :yes => :yes
     :either => :dont_care
@@ -68,5 +81,19 @@ fn read_cell(edit input: Scanner) -> Cell {
   if input.eat_token("-") { return :either }
   if eat_keyword(edit input, "no") or eat_keyword(edit input, "false") { return :no }
   if eat_keyword(edit input, "yes") or eat_keyword(edit input, "true") { return :yes }
-  fail input.error("expected 1, 0, yes, no, true, false or a dash")
+  fail input.error("expected {cell_words}")
+}
+
+// The heading and each row are one line, or a row that's too short could borrow from the next one.
+fn expect_more(input: Scanner, expected: Str) {
+  if is_at_line_end(input) { fail input.error("expected {expected}") }
+}
+
+fn expect_line_end(input: Scanner) {
+  if not is_at_line_end(input) { fail input.error("expected the end of the line") }
+}
+
+fn is_at_line_end(input: Scanner) -> Bool {
+  var ahead = input
+  ahead.skip_to_token() is none or ahead.text_since(input.offset()).has('\n')
 }

@@ -24,8 +24,12 @@ test "digits and dashes need no spaces between them" {
   expect parse("a b c|x\r\n1-0|1\r\n") == parse("a b c | x\n1 - 0 | 1")
 }
 
-test "a row ends at its result, and not at a line break" {
-  expect parse("a b | x 1 0 | 1 0\n1 | 0") == parse("a b | x\n1 0 | 1\n0 1 | 0")
+test "the heading and each row are one line" {
+  expect problem_with("a\nb | x\n1 0 | 1") == "1:2 expected a variable or a |"
+  expect problem_with("a b | x 1 0 | 1") == "1:8 expected the end of the line"
+  expect problem_with("a b | x\n1 0 | 1 0 1 | 0") == "2:8 expected the end of the line"
+  expect problem_with("a b | x\n0 # 1 | 1\n1 | 0") == "2:2 expected a cell or a |"
+  expect problem_with("a b | x\nelse\n| 0") == "2:5 expected a |"
 }
 
 test "a row with no result doesn't take one from the next line" {
@@ -43,7 +47,7 @@ test "without an else row, nothing is assumed about unlisted cases" {
 test "a mistake is reported with its place" {
   expect problem_with("") == "1:1 expected a variable or a |"
   expect problem_with("1 0 | 1") == "1:1 expected a variable or a |"
-  expect problem_with("a b |\n1 0 | 1") == "2:1 expected a name for the result"
+  expect problem_with("a b |\n1 0 | 1") == "1:6 expected a name for the result"
   expect problem_with("a b | x\n1 0 | 1\n1 | 0") == "3:1 expected 2 cells, and found 1"
   expect problem_with("a b | x\n1 2 | 1") == "2:3 expected 1, 0, yes, no, true, false or a dash"
   expect problem_with("a b | x\n1 0 |") == "2:6 expected 1, 0, yes, no, true, false or a dash"

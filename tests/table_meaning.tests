@@ -79,7 +79,6 @@ test "a table's text reads as the table that was written" (seed: u32) {
   }
 }
 
-// The reader doesn't look at line breaks, so this checks that it can't borrow from the next row.
 test "a row with any one word lost or repeated is refused" (seed: u32) {
   var rng = random.new(seed)
   (_, lines) = random_table(edit rng)
