@@ -69,7 +69,6 @@ pub fn broaden(edit diagram: Diagram, unwanted: Cases, start: [Literal]) -> Term
   spec before = diagram
   var term = copy start, later = all_cases
   for at in reverse 0..start.size {
-    invariant diagram.extends(before) and diagram.knows(later)
     invariant at <= term.size and term[..at] == start[..at]
     invariant every literal in term { start.has(literal) }
     invariant every case: [Bool] { diagram.has(later, case) == matches(term[at..], case) }

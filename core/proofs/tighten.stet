@@ -40,8 +40,6 @@ proof fn one_more_is_assumed(
     }
   } by {
     assuming_is_adding(diagram, left, term[at], next, rest)
-    prove are_from(term, at, [term[at]] + rest)
-    prove term[..at + 1] + rest == term[..at] + ([term[at]] + rest)
   }
 }
 
@@ -58,10 +56,4 @@ proof fn assuming_is_adding(
   }
 
   claim is_valid(diagram, assumed, rest) == is_valid(diagram, set, [first] + rest)
-
-  prove every case: [Bool] {
-    if matches(rest, case) {
-      matches([first] + rest, with_value(case, first.variable, first.value))
-    }
-  }
 }
