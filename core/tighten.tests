@@ -66,3 +66,13 @@ test "each literal of the answer takes a few passes over the diagram, whatever w
   expect tighten(edit diagram, goal, proposal).sorted() == terms.sorted()
   expect diagram.work_done - start <= 16 * terms.sum(term => term.size) * variable_count
 }
+
+test "a long term that needs all of its literals takes a few steps for each" {
+  var diagram = Diagram.new(1000)
+  term = term_of("10".repeat(500))
+  wanted = diagram.of_term(term)
+  unwanted = diagram.difference(all_cases, wanted)
+  start = diagram.work_done
+  expect broaden(edit diagram, unwanted, term) == term
+  expect diagram.work_done - start <= 8 * term.size
+}
