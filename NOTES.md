@@ -1,6 +1,11 @@
 # Notes
 
 ## Open questions
+- **May a rule be longer than the formula that it came from?** It can be, if `is_shortest` is false:
+  an or of 80 terms has come back with 87. The alternative is to try the input's own terms too,
+  where it's already in the requested form, and return the shorter rule.
+- **Should the default effort grow with the input?** It's fixed, which keeps the search quick. But
+  5,000 observations of 100 variables can use it up, and get hundreds of terms where three would do.
 - **Which variables are irrelevant?** Cases that don't matter can make either of two variables
   unnecessary, but not both. So the list has the variables that the returned rule doesn't use, all
   of which can be ignored together.
@@ -29,8 +34,8 @@
 - If no case matters, an or-of-ands is `false` and an and-of-ors is `true`, since those have no terms.
 - The same input and effort always give the same rule.
 - Keywords are read in any case, so `TRUE` is a constant. Names are case-sensitive.
-- A name outside backticks starts with a letter or `_`, so `age == 18` is refused. Inside backticks,
-  two backticks stand for one.
+- A name outside backticks starts with a letter or `_`, so `age == 18` is refused. One with a
+  combining mark, as most Hindi words have, needs backticks. Inside them, two stand for one.
 - `a == b == c` is refused, since languages disagree about it. `a -> b -> c` is `a -> (b -> c)`.
 - In a table's text, `#` starts a comment, the result's column needs a name, and `else` comes last.
 - A table's lines end with LF or CR LF. Digits and dashes need no spaces between them, so `10` is

@@ -57,25 +57,32 @@ was ever observed, end with `else | -`.
 
 ## How short, and how fast
 The package merges cases into the broadest valid terms, takes the essential ones, and searches for
-the cheapest set that covers the rest. Each stage stops after `effort` steps, and by default that
-takes a fraction of a second. If one is cut short, the rule is still right and has nothing to spare,
-but `is_shortest` may be false, and more effort may find a shorter one.
+the cheapest set that covers the rest. Each stage stops after about `effort` steps, and by default
+that takes a fraction of a second. If one is cut short, the rule is still right and has nothing to
+spare, but `is_shortest` may be false. Such a rule can be far from the shortest, and can even have
+more terms than the formula that it came from. More effort may find a shorter one.
 
 | Input | Time in one trial | Known to be shortest |
 |-|-|-|
 | A random table of 8 variables | 2 ms | yes |
 | A random table of 12 variables | 0.2 s | no |
-| A random table of 16 variables (65,536 rows) | 3 s | no |
-| A random table of 20 variables (a million rows) | 65 s, and 4 GB | no |
-| 10,000 rows of 100 variables, which follow a rule of three terms | 2 s | no, though it finds that rule |
-| An or of 500 pairs (1,000 variables) | 0.4 s | yes |
+| A random table of 16 variables (65,536 rows) | 1.3 s | no |
+| A random table of 20 variables (a million rows) | 23 s, and 3.4 GB | no |
+| 2,000 rows of 100 variables, which follow a rule of three terms | 0.5 s | no, though it finds that rule |
+| 10,000 such rows | 1.3 s | no, and it has over 1,000 terms |
+| The same, with three times the default effort | 2.7 s | no, though it finds that rule |
+| An or of 500 pairs (1,000 variables) | 0.3 s | yes |
+| An or of 2,000 pairs | 5 s, and 1.8 GB | no, though it finds that rule |
 
-There's no limit on the number of variables, but `effort` only limits the search. The rest can take
-exponential time and memory in two ways, so run untrusted input under limits of your own.
+`effort` only limits the search, so run untrusted input under limits of your own.
 - The answer can be huge. "An odd number of these 30" needs 2^29 terms.
 - Cases are kept in a decision diagram, which is only small if variables that belong together first
   appear near each other. `(a1 or … or a20) and (a1 and b1 or … or a20 and b20)` takes half a minute
   and gigabytes, and is instant with its two halves swapped.
+- Checking a rule can take a pass over that diagram for each of its literals, so with thousands of
+  variables, time and memory can grow with the square of their number.
+- Each variable takes stack space, and so does each level of a `Formula` that you build yourself. A
+  native program handles 100,000 of either, and panics with a few times as many.
 
 ## What's proved
 For every `Formula` and `Table`, in both forms and with any effort, if the call comes to an end
@@ -107,6 +114,8 @@ These are only tested:
   variables, random ones of five and six, and formulas of fifteen in three parts, all of which are
   also compared with an exhaustive search.
 - How short a rule is when `is_shortest` is false, on a few large inputs.
+- Time and memory. Drawn inputs limit the steps that it takes to combine two sets of cases, to merge
+  cases within an effort, and to check a rule.
 - That the other calls end and don't panic. Indexes and sums that aren't proved safe are checked at
   run time.
 
