@@ -4,7 +4,7 @@
 part proofs/tighten
 
 import ./diagram { Cases, Diagram, all_cases, no_cases }
-import ./terms { Literal, Term, covers, fits, is_shortest_first, matches, value_in, with_value }
+import ./terms { Literal, Term, covers, fits, is_shortest_first, matches, value_in }
 
 // The cases that the terms have to match, and those that they mustn't. The rest don't matter.
 pub data Goal { wanted: Cases, unwanted: Cases }
