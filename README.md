@@ -82,7 +82,7 @@ more terms than the formula that it came from. More effort may find a shorter on
 - Checking a rule can take a pass over that diagram for each of its literals, so with thousands of
   variables, time and memory can grow with the square of their number.
 - Each variable takes stack space, and so does each level of a `Formula` that you build yourself. A
-  native program handles 100,000 of either, and panics with a few times as many.
+  native program handles 100,000 of either, but 200,000 variables or a million levels can panic.
 
 ## What's proved
 For every `Formula` and `Table`, in both forms and with any effort, if the call comes to an end
