@@ -61,6 +61,10 @@ pub fn simplify_formula(
     )
   }
 
+  claim if formulas.is_term_list(formula, form) {
+    result.is_no_longer_than(formulas.term_count(formula, form), formulas.names_in(formula).size)
+  }
+
   formulas.simplify(formula, dont_care, form, effort)
 }
 
@@ -81,6 +85,10 @@ pub fn simplify_table(
 
   claim if succeeds and result.is_shortest {
     result.has_no_shorter_rival(case => tables.required(source, case))
+  }
+
+  claim if succeeds and tables.is_term_list(source, form) {
+    result.is_no_longer_than(tables.term_count(source, form), tables.cells_in_terms(source, form))
   }
 
   tables.simplify(source, form, effort)

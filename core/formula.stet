@@ -154,6 +154,34 @@ spec fn is_true(formula: Formula, variables: [Text], case: [Bool]) -> Bool {
   }
 }
 
+// For an or-of-ands, that's an or of ands of names and negated names, however they're grouped.
+pub spec fn is_term_list(formula: Formula, form: Form) -> Bool {
+  match formula {
+    :any_of(parts) if form == :or_of_ands => every part in parts { is_term_list(part, form) }
+    :all_of(parts) if form == :and_of_ors => every part in parts { is_term_list(part, form) }
+    else => is_term(formula, form)
+  }
+}
+
+spec fn is_term(formula: Formula, form: Form) -> Bool {
+  match formula {
+    :variable(_) => true
+    :negation(inner) => inner is :variable(_)
+    :all_of(parts) => form == :or_of_ands and every part in parts { is_term(part, form) }
+    :any_of(parts) => form == :and_of_ors and every part in parts { is_term(part, form) }
+    :constant(_) | :same(_, _) => false
+  }
+}
+
+// How many terms such a list has.
+pub spec fn term_count(formula: Formula, form: Form) -> Int {
+  match formula {
+    :any_of(parts) if form == :or_of_ands => parts.sum(part => term_count(part, form))
+    :all_of(parts) if form == :and_of_ors => parts.sum(part => term_count(part, form))
+    else => 1
+  }
+}
+
 pub spec fn has_names(variables: [Text], formula: Formula) -> Bool {
   every name: Text {
     if mentions(formula, name) { variables.has(name) }

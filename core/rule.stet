@@ -154,6 +154,11 @@ pub spec fn Rule.has_no_shorter_rival(self, required: fn([Bool]) -> Bool?) -> Bo
   }
 }
 
+// The rule has fewer terms than this, or as many terms and no more literals.
+pub spec fn Rule.is_no_longer_than(self, term_count: Int, literals: Int) -> Bool {
+  @terms.size < term_count or @terms.size == term_count and literal_count(@terms) <= literals
+}
+
 spec fn agree(form: Form, terms: [Term], required: fn([Bool]) -> Bool?) -> Bool {
   every case: [Bool] {
     if required(case) is some(value) { answer(form, terms, case) == value }

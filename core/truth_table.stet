@@ -169,6 +169,26 @@ pub spec fn is_acceptable(source: Table) -> Bool {
   }
 }
 
+// For an or-of-ands, the rows that give true are a list of terms, unless `otherwise` gives true too.
+pub spec fn is_term_list(source: Table, form: Form) -> Bool {
+  not (source.otherwise is some(outcome) and makes_term(outcome, form))
+}
+
+pub spec fn term_count(source: Table, form: Form) -> Int {
+  source.rows.count(row => makes_term(row.outcome, form))
+}
+
+// How many cells of those rows aren't dashes.
+pub spec fn cells_in_terms(source: Table, form: Form) -> Int {
+  source.rows.sum(row => {
+    if makes_term(row.outcome, form) { row.cells.count(cell => cell != :either) } else { 0 }
+  })
+}
+
+spec fn makes_term(outcome: Outcome, form: Form) -> Bool {
+  outcome == if form == :or_of_ands { Outcome.yes } else { Outcome.no }
+}
+
 // The table has the problem that it was refused for.
 pub spec fn is_real(source: Table, problem: TableError) -> Bool {
   Table { variables, rows, otherwise } = source
