@@ -1,9 +1,6 @@
 # Notes
 
 ## Open questions
-- **May a rule be longer than the formula that it came from?** It can be, if `is_shortest` is false:
-  an or of 80 terms has come back with 87. The alternative is to try the input's own terms too,
-  where it's already in the requested form, and return the shorter rule.
 - **Should the default effort grow with the input?** It's fixed, which keeps the search quick. But
   5,000 observations of 100 variables can use it up, and get hundreds of terms where three would do.
 - **Which variables are irrelevant?** Cases that don't matter can make either of two variables
@@ -27,6 +24,8 @@
    of first appearance.
 8. My rule's terms come shortest first.
 9. The text of my formula or table means what README.md says, or else it's refused.
+10. If my input is already a list of terms in the form that I ask for, my rule is never longer than
+    it.
 
 ## Other rules that a user would notice
 - A variable that's only in the `dont_care` formula is one of the rule's variables, and the rule may

@@ -59,8 +59,18 @@ was ever observed, end with `else | -`.
 The package merges cases into the broadest valid terms, takes the essential ones, and searches for
 the cheapest set that covers the rest. Each stage stops after about `effort` steps, and by default
 that takes a fraction of a second. If one is cut short, the rule is still right and has nothing to
-spare, but `is_shortest` may be false. Such a rule can be far from the shortest, and can even have
-more terms than the formula that it came from. More effort may find a shorter one.
+spare, but `is_shortest` may be false. Such a rule can be far from the shortest, and more effort may
+find a shorter one.
+
+If the input is already a list of terms in the form that you ask for, the rule is never longer, at
+any effort. It has fewer terms, or as many terms and no more variables in them. For an or-of-ands,
+these inputs count:
+- A formula that's an or of ands of names and negated names, however parentheses group them. One
+  term alone counts, as does a term of one name.
+- A table's rows that give true, unless its `else` gives true. Each is a term of its cells that
+  aren't dashes.
+
+For an and-of-ors, swap "and" with "or", and true with false.
 
 | Input | Time in one trial | Known to be shortest |
 |-|-|-|
@@ -96,6 +106,8 @@ without a panic:
   answer.
 - If `is_shortest` is true, no rule of that form that agrees with the input has fewer terms, or as
   many terms and fewer variables in them.
+- If the input is already a list of terms in the requested form, the rule is no longer than that
+  list. A name that's repeated within a term counts each time.
 - `variables` is a table's columns. For a formula it's just the names in `formula` and then in
   `dont_care`, each of them once, in order of first appearance.
 - A rule's terms come shortest first, and each literal's `variable` is a position in `variables`.

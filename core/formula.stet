@@ -4,7 +4,7 @@ part proofs/formula
 
 import ./diagram { Cases, Diagram, all_cases, no_cases }
 import ./rule { Form, Rule, find_rule, required_by, restate }
-import ./terms { Literal, value_in }
+import ./terms { Literal, Term, covers, literal_count, matches, value_in }
 import ./tighten { Goal }
 
 pub type Formula =
@@ -26,6 +26,10 @@ pub fn simplify(formula: Formula, dont_care: Formula, form: Form, effort: Size) 
     result.has_no_shorter_rival(case => required(formula, dont_care, result.variables, case))
   }
 
+  claim if is_term_list(formula, form) {
+    result.is_no_longer_than(term_count(formula, form), names_in(formula).size)
+  }
+
   var variables = List<Text>()
   add_names(formula, edit variables)
   add_names(dont_care, edit variables)
@@ -40,7 +44,8 @@ pub fn simplify(formula: Formula, dont_care: Formula, form: Form, effort: Size) 
   unwanted = diagram.difference(relevant, true_cases)
   goal = Goal { wanted, unwanted }
   spec before = diagram
-  found = find_rule(diagram, goal, variables, form, effort)
+  written = written_terms(formula, form, variables)
+  found = find_rule(diagram, goal, written, variables, form, effort)
   proof restate(
     found,
     case => required_by(before, goal, case),
@@ -73,6 +78,91 @@ fn add_names(formula: Formula, edit names: List<Text>) {
   }
 }
 
+// If a formula is already a list of terms in this form, returns the cases that each one decides.
+fn written_terms(formula: Formula, form: Form, variables: [Text]) -> List<Term>? {
+  var terms = List<Term>()
+  if add_terms(formula, form, variables, edit terms) { terms } else { none }
+}
+
+// Returns false if the formula isn't a list of terms.
+fn add_terms(formula: Formula, form: Form, variables: [Text], edit terms: List<Term>) -> Bool {
+  claim result == is_term_list(formula, form)
+  claim if result { terms.size == (old terms).size + term_count(formula, form) }
+  claim if result {
+    literal_count(terms) <= literal_count(old terms) + names_in(formula).size
+  }
+
+  claim if result {
+    every case: [Bool] {
+      covers(terms, case) == (covers(old terms, case) or decides(formula, form, variables, case))
+    }
+  }
+
+  match formula {
+    :any_of(parts) | :all_of(parts) if (formula is :any_of(_)) == (form == :or_of_ands) => {
+      for at, part in parts {
+        invariant every done in 0..at { is_term_list(parts[done], form) }
+        invariant terms.size == (old terms).size + parts[..at].sum(each => term_count(each, form))
+        invariant literal_count(terms)
+          <= literal_count(old terms) + parts[..at].flat_map(each => names_in(each)).size
+        invariant every case: [Bool] {
+          covers(terms, case)
+            == (covers(old terms, case)
+              or any done in 0..at { decides(parts[done], form, variables, case) })
+        }
+
+        if not add_terms(part, form, variables, edit terms) { return false }
+      }
+    }
+    else => {
+      var term = Term()
+      if not add_literals(formula, form, variables, edit term) { return false }
+      terms.push(term)
+    }
+  }
+
+  true
+}
+
+// Returns false if the formula isn't one term.
+fn add_literals(formula: Formula, form: Form, variables: [Text], edit term: Term) -> Bool {
+  claim result == is_term(formula, form)
+  claim if result { term.size <= (old term).size + names_in(formula).size }
+  claim if result {
+    every case: [Bool] {
+      matches(term, case) == (matches(old term, case) and decides(formula, form, variables, case))
+    }
+  }
+
+  value = form == :or_of_ands
+  match formula {
+    :variable(name) => term.push_unique(Literal { variable: position(variables, name), value })
+    :negation(:variable(name)) => {
+      term.push_unique(Literal { variable: position(variables, name), value: not value })
+    }
+    :all_of(parts) | :any_of(parts) if (formula is :all_of(_)) == (form == :or_of_ands) => {
+      for at, part in parts {
+        invariant every done in 0..at { is_term(parts[done], form) }
+        invariant term.size <= (old term).size + parts[..at].flat_map(each => names_in(each)).size
+        invariant every case: [Bool] {
+          matches(term, case)
+            == (matches(old term, case)
+              and every done in 0..at { decides(parts[done], form, variables, case) })
+        }
+
+        if not add_literals(part, form, variables, edit term) { return false }
+      }
+    }
+    else => return false
+  }
+
+  true
+}
+
+fn position(variables: [Text], name: Text) -> Size {
+  variables.find(name) else panic("every name was collected")
+}
+
 // Returns the cases in which a formula is true.
 fn cases_of(edit diagram: Diagram, formula: Formula, variables: [Text]) -> Cases {
   claim diagram.extends(old diagram) and diagram.knows(result)
@@ -83,8 +173,7 @@ fn cases_of(edit diagram: Diagram, formula: Formula, variables: [Text]) -> Cases
   match formula {
     :constant(value) => if value { all_cases } else { no_cases }
     :variable(name) => {
-      variable = variables.find(name) else panic("every name was collected")
-      diagram.of_literal(Literal { variable, value: true })
+      diagram.of_literal(Literal { variable: position(variables, name), value: true })
     }
     :negation(inner) => {
       opposite = cases_of(edit diagram, inner, variables)
@@ -152,6 +241,11 @@ spec fn is_true(formula: Formula, variables: [Text], case: [Bool]) -> Bool {
     :any_of(parts) => any part in parts { is_true(part, variables, case) }
     :same(left, right) => is_true(left, variables, case) == is_true(right, variables, case)
   }
+}
+
+// A term of an or-of-ands decides the cases that make it true, and one of an and-of-ors the others.
+spec fn decides(formula: Formula, form: Form, variables: [Text], case: [Bool]) -> Bool {
+  is_true(formula, variables, case) == (form == :or_of_ands)
 }
 
 // For an or-of-ands, that's an or of ands of names and negated names, however they're grouped.

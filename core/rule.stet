@@ -6,9 +6,12 @@ import ../search/propose { no_cover_is_shorter, propose }
 import ../syntax/formula_text
 import ./diagram { Diagram }
 import ./terms {
-  Literal, Term, covers, fits, is_shorter, is_shortest_first, literal_count, matches, value_in,
+  Literal, Term, covers, fits, is_shorter, is_shortest_first, length, literal_count, matches,
+  value_in,
 }
-import ./tighten { Goal, covers_wanted, is_broadest, is_needed, is_possible, is_valid, tighten }
+import ./tighten {
+  Goal, covers_wanted, is_broadest, is_cover, is_needed, is_possible, is_valid, tighten,
+}
 
 pub type Form = or_of_ands | and_of_ors
 
@@ -71,10 +74,12 @@ pub fn Rule.irrelevant(self) -> List<Text> {
   names
 }
 
-// Finds a rule that's true in the goal's wanted cases, and false in its unwanted ones.
+// Finds a rule that's true in the goal's wanted cases, and false in its unwanted ones. If the input
+// is already a list of terms, `written` has them, each as the cases that it decides.
 pub fn find_rule(
   take diagram: Diagram,
   goal: Goal,
+  written: List<Term>?,
   variables: [Text],
   form: Form,
   effort: Size,
@@ -87,14 +92,24 @@ pub fn find_rule(
     result.has_no_shorter_rival(case => required_by(old diagram, goal, case))
   }
 
-  // An and-of-ors is the negation of an or-of-ands for the cases that should be false.
-  to_cover = match form {
-    :or_of_ands => goal
-    :and_of_ors => Goal { wanted: goal.unwanted, unwanted: goal.wanted }
+  claim if written is some(own) and is_cover(old diagram, goal_of_terms(goal, form), own) {
+    not is_shorter(own, result.terms)
   }
 
+  to_cover = goal_of_terms(goal, form)
   proposal = propose(diagram, to_cover, effort)
-  cover = tighten(edit diagram, to_cover, proposal.terms)
+  var cover = tighten(edit diagram, to_cover, proposal.terms)
+  if written is some(own) and length(own) < length(cover) {
+    sorted = own.map(term => term.sorted())
+    prove every at, term in own {
+      every case: [Bool] { matches(sorted[at], case) == matches(term, case) }
+    }
+
+    prove literal_count(sorted) == literal_count(own)
+    prove if is_cover(old diagram, to_cover, own) { is_cover(diagram, to_cover, sorted) }
+    cover = tighten(edit diagram, to_cover, sorted)
+  }
+
   terms = cover.map(term => if form == :or_of_ands { term } else { negated(term) })
 
   prove every at in 0..terms.size {
@@ -125,6 +140,14 @@ pub fn find_rule(
   }
 
   Rule { variables, form, terms, is_shortest }
+}
+
+// An and-of-ors is the negation of an or-of-ands for the cases that should be false.
+fn goal_of_terms(goal: Goal, form: Form) -> Goal {
+  match form {
+    :or_of_ands => goal
+    :and_of_ors => Goal { wanted: goal.unwanted, unwanted: goal.wanted }
+  }
 }
 
 fn negated(term: [Literal]) -> Term {

@@ -8,6 +8,10 @@ Literal is Ordered
 // Matches the cases in which all of its literals hold.
 pub type Term = List<Literal>
 
+// Returns the number of terms, and then of literals. The shorter of two lists has the lesser
+// length.
+pub fn length(terms: [Term]) -> (Size, Int) { (terms.size, terms.sum(term => term.size)) }
+
 // Counting the variables past a case's end as false spares the claims from mentioning its size.
 pub spec fn value_in(case: [Bool], variable: Int) -> Bool {
   0 <= variable < case.size and case[variable]
@@ -52,4 +56,9 @@ pub spec fn can_replace(broad: [Literal], term: [Literal]) -> Bool {
 // Fewer terms, or as many terms and fewer literals.
 pub spec fn is_shorter(a: [Term], b: [Term]) -> Bool {
   a.size < b.size or a.size == b.size and literal_count(a) < literal_count(b)
+}
+
+// No more terms, and no more literals.
+pub spec fn has_no_more_than(a: [Term], b: [Term]) -> Bool {
+  a.size <= b.size and literal_count(a) <= literal_count(b)
 }

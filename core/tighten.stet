@@ -4,7 +4,9 @@
 part proofs/tighten
 
 import ./diagram { Cases, Diagram, all_cases, no_cases }
-import ./terms { Literal, Term, covers, fits, is_shortest_first, matches, value_in }
+import ./terms {
+  Literal, Term, can_replace, covers, fits, has_no_more_than, is_shortest_first, matches, value_in,
+}
 
 // The cases that the terms have to match, and those that they mustn't. The rest don't matter.
 pub data Goal { wanted: Cases, unwanted: Cases }
@@ -18,6 +20,7 @@ pub fn tighten(edit diagram: Diagram, goal: Goal, proposal: [Term]) -> List<Term
   claim every at in 0..result.size { is_needed(diagram, goal, result, at) }
   claim every term in result { fits(term, diagram.variable_count) }
   claim is_shortest_first(result)
+  claim if is_cover(old diagram, goal, proposal) { has_no_more_than(result, proposal) }
 
   var terms = complete(edit diagram, goal, proposal)
   terms.sort_by(term => (term.size, term[..]))
@@ -30,6 +33,7 @@ fn complete(edit diagram: Diagram, goal: Goal, proposal: [Term]) -> List<Term> {
   claim diagram.extends(old diagram)
   claim covers_wanted(diagram, goal, result)
   claim every term in result { is_broadest(diagram, goal.unwanted, term) }
+  claim if is_cover(old diagram, goal, proposal) { has_no_more_than(result, proposal) }
 
   var terms = List<Term>(), left = goal.wanted, next: Size = 0
   while left != no_cases {
@@ -39,6 +43,13 @@ fn complete(edit diagram: Diagram, goal: Goal, proposal: [Term]) -> List<Term> {
       diagram.has(left, case) == ((old diagram).has(goal.wanted, case) and not covers(terms, case))
     }
 
+    invariant if is_cover(old diagram, goal, proposal) {
+      next <= proposal.size and has_no_more_than(terms, proposal[..next]) and every case: [Bool] {
+        if covers(proposal[..next], case) { covers(terms, case) }
+      }
+    }
+
+    prove diagram.has(left, diagram.example(left))
     start = if next < proposal.size { proposal[next] } else { term_for(diagram.example(left)) }
     next += 1
     if not can_broaden(edit diagram, goal.unwanted, start) { continue }
@@ -62,6 +73,7 @@ pub fn broaden(edit diagram: Diagram, unwanted: Cases, start: [Literal]) -> Term
   require unwanted < diagram.nodes.size
   claim diagram.extends(old diagram)
   claim if is_usable(old diagram, unwanted, start) { is_broadest(old diagram, unwanted, result) }
+  claim can_replace(result, start)
 
   // A literal can go if those before it and those kept after it exclude every unwanted case. Both
   // halves are built a literal at a time, since a new set for each whole term would be quadratic.
@@ -70,7 +82,7 @@ pub fn broaden(edit diagram: Diagram, unwanted: Cases, start: [Literal]) -> Term
   var term = copy start, later = all_cases
   for at in reverse 0..start.size {
     invariant at <= term.size and term[..at] == start[..at]
-    invariant every literal in term { start.has(literal) }
+    invariant can_replace(term, start)
     invariant every case: [Bool] { diagram.has(later, case) == matches(term[at..], case) }
     invariant if is_usable(old diagram, unwanted, start) { is_valid(old diagram, unwanted, term) }
 
@@ -153,6 +165,7 @@ fn drop_spare_terms(edit diagram: Diagram, goal: Goal, terms: [Term]) -> List<Te
   claim every at in 0..result.size { is_needed(old diagram, goal, result, at) }
   claim every term in result { fits(term, diagram.variable_count) }
   claim if is_shortest_first(terms) { is_shortest_first(result) }
+  claim has_no_more_than(result, terms)
 
   firsts = first_covered(edit diagram, goal.wanted, terms)
   spec before = diagram
@@ -165,6 +178,7 @@ fn drop_spare_terms(edit diagram: Diagram, goal: Goal, terms: [Term]) -> List<Te
     invariant covers_wanted(old diagram, goal, terms[..at] + kept)
     invariant every k in 0..kept.size { is_needed(old diagram, goal, terms[..at] + kept, at + k) }
     invariant if is_shortest_first(terms) { is_shortest_first(terms[..at] + kept) }
+    invariant has_no_more_than(kept, terms[at..])
     invariant every each in kept { fits(each, diagram.variable_count) }
 
     only_here = diagram.difference(firsts[at], covered)
@@ -231,6 +245,12 @@ pub spec fn is_valid(diagram: Diagram, unwanted: Cases, term: [Literal]) -> Bool
   every case: [Bool] {
     if matches(term, case) { not diagram.has(unwanted, case) }
   }
+}
+
+// The terms match every wanted case, and no unwanted one.
+pub spec fn is_cover(diagram: Diagram, goal: Goal, terms: [Term]) -> Bool {
+  covers_wanted(diagram, goal, terms)
+    and every term in terms { is_valid(diagram, goal.unwanted, term) }
 }
 
 spec fn can_match(term: [Literal]) -> Bool {

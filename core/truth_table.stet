@@ -3,7 +3,7 @@
 import ../syntax/names { spelled }
 import ./diagram { Cases, Diagram, all_cases, no_cases }
 import ./rule { Form, Rule, find_rule, required_by, restate }
-import ./terms { Literal, Term, matches, value_in }
+import ./terms { Literal, Term, covers, literal_count, matches, value_in }
 import ./tighten { Goal }
 
 pub type Cell = no | yes | either
@@ -59,6 +59,10 @@ pub fn simplify(source: Table, form: Form, effort: Size) -> Rule fails TableErro
     result.has_no_shorter_rival(case => required(source, case))
   }
 
+  claim if succeeds and is_term_list(source, form) {
+    result.is_no_longer_than(term_count(source, form), cells_in_terms(source, form))
+  }
+
   check_shape(source)
   var diagram = Diagram.new(source.variables.size)
   var wanted = cases_given_as(edit diagram, source.rows, :yes)
@@ -86,7 +90,7 @@ pub fn simplify(source: Table, form: Form, effort: Size) -> Rule fails TableErro
 
   goal = Goal { wanted, unwanted }
   spec before = diagram
-  found = find_rule(diagram, goal, source.variables, form, effort)
+  found = find_rule(diagram, goal, written_terms(source, form), source.variables, form, effort)
   proof restate(found, case => required_by(before, goal, case), case => required(source, case))
   found
 }
@@ -118,7 +122,30 @@ fn cases_given_as(edit diagram: Diagram, rows: [Row], outcome: Outcome) -> Cases
   set
 }
 
+// Returns the rows that give what a term of this form does, unless they leave out some such cases.
+fn written_terms(source: Table, form: Form) -> List<Term>? {
+  spec given = if form == :or_of_ands { Outcome.yes } else { Outcome.no }
+
+  claim (result is not none) == is_term_list(source, form)
+  claim if result is some(terms) {
+    terms.size == term_count(source, form)
+      and literal_count(terms) == cells_in_terms(source, form)
+      and every case: [Bool] { covers(terms, case) == is_given(source.rows, case, given) }
+  }
+
+  outcome = if form == :or_of_ands { Outcome.yes } else { Outcome.no }
+  if source.otherwise == outcome { return none }
+
+  var terms = List<Term>()
+  for row in source.rows {
+    if row.outcome == outcome { terms.push(term_of(row.cells)) }
+  }
+
+  terms
+}
+
 fn term_of(cells: [Cell]) -> Term {
+  claim result.size == cells.count(cell => cell != :either)
   claim every case: [Bool] { matches(result, case) == lists(cells, case) }
 
   var term = Term()
@@ -169,7 +196,8 @@ pub spec fn is_acceptable(source: Table) -> Bool {
   }
 }
 
-// For an or-of-ands, the rows that give true are a list of terms, unless `otherwise` gives true too.
+// For an or-of-ands, the rows that give true are a list of terms, unless `otherwise` gives true
+// too.
 pub spec fn is_term_list(source: Table, form: Form) -> Bool {
   not (source.otherwise is some(outcome) and makes_term(outcome, form))
 }

@@ -4,7 +4,9 @@
 part proofs/propose
 
 import ../core/diagram { Diagram }
-import ../core/terms { Literal, Term, can_replace, covers, is_shorter, literal_count, matches }
+import ../core/terms {
+  Literal, Term, can_replace, covers, is_shorter, length, literal_count, matches,
+}
 import ../core/tighten { Goal, covers_wanted, is_possible, is_valid }
 import ./budget { OutOfSteps }
 import ./chart { Chart, Column, Picks, are_distinct, cost_in, total_cost }
@@ -44,8 +46,6 @@ pub fn Proposal.shows_shortest(self, cover: [Term]) -> Bool {
 
   @is_lower_bound and length(cover) == length(@terms)
 }
-
-fn length(terms: [Term]) -> (Size, Int) { (terms.size, terms.sum(term => term.size)) }
 
 // The claims above are written in terms of this definition.
 pub spec fn no_cover_is_shorter(diagram: Diagram, goal: Goal, terms: [Term]) -> Bool {
