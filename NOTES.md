@@ -1,15 +1,7 @@
 # Notes
 
 ## Open questions
-- **Should the default effort grow with the input?** It's fixed, which keeps the search quick. But
-  5,000 observations of 100 variables can use it up, and get hundreds of terms where three would do.
-- **Which variables are irrelevant?** Cases that don't matter can make either of two variables
-  unnecessary, but not both. So the list has the variables that the returned rule doesn't use, all
-  of which can be ignored together.
-- **What if a table gives a case a result, and also marks it as not mattering?** The result stands.
-  That can cost a longer rule, where the other reading could silently lose a case.
-- **What about a case that a table leaves out?** The table is refused, unless it says what the
-  unlisted cases give. Guessing "false" or "doesn't matter" could each give a wrong rule.
+None.
 
 ## Rules that must always hold
 1. My new rule gives the same answer as my formula or table, in every case that matters.
@@ -26,12 +18,12 @@
 9. The text of my formula or table means what README.md says, or else it's refused.
 10. If my input is already a list of terms in the form that I ask for, my rule is never longer than
     it.
+11. The same input and effort always give the same rule, also when I give no effort.
 
 ## Other rules that a user would notice
 - A variable that's only in the `dont_care` formula is one of the rule's variables, and the rule may
   use it.
 - If no case matters, an or-of-ands is `false` and an and-of-ors is `true`, since those have no terms.
-- The same input and effort always give the same rule.
 - Keywords are read in any case, so `TRUE` is a constant. Names are case-sensitive.
 - A name outside backticks starts with a letter or `_`, so `age == 18` is refused. One with a
   combining mark, as most Hindi words have, needs backticks. Inside them, two stand for one.

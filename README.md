@@ -44,6 +44,10 @@ demo/main.stet is another program to start from.
 
 `form` is `:or_of_ands`, which is the default, or `:and_of_ors`.
 
+An `effort` that you give is used as given. If you give none, it's 1,000 times the size of your
+input, and at least `default_effort`, which is 100,000,000. A table's size is its cells before the
+bar that aren't dashes. A formula's is the names written in it and in `dont_care`, with repeats.
+
 **Formulas** have names, `true`, `false`, parentheses up to 500 deep, and these operators, from the
 tightest: `not` or `!`; `==` and `!=`; `and` or `&&`; `or` or `||`; and `->` for "implies". A name
 is a word such as `user.is_admin`, or any text in backticks, such as `` `age > 18` ``.
@@ -57,8 +61,8 @@ was ever observed, end with `else | -`.
 
 ## How short, and how fast
 The package merges cases into the broadest valid terms, takes the essential ones, and searches for
-the cheapest set that covers the rest. Each stage stops after about `effort` steps, and by default
-that takes a fraction of a second. If one is cut short, the rule is still right and has nothing to
+the cheapest set that covers the rest. Each stage stops after about `effort` steps, and
+`default_effort` takes a fraction of a second. If one is cut short, the rule is still right and has nothing to
 spare, but `is_shortest` may be false. Such a rule can be far from the shortest, and more effort may
 find a shorter one.
 

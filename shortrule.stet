@@ -25,9 +25,18 @@ pub type TableError = tables.TableError
 pub type Contradiction = tables.Contradiction
 pub type Case = tables.Case
 
-// How many steps each stage of the search for a shorter rule may take. This many take a fraction of
-// a second. With any effort, even 0, a rule is right and has nothing to spare.
+// An effort is how many steps each stage of the search for a shorter rule may take. With any
+// effort, even 0, a rule is right and has nothing to spare. A call that gives none gets at least
+// this many, which take a fraction of a second.
 pub const default_effort: Size = 100_000_000
+
+// Returns the effort for a call that gives none. Finding a term takes a few passes over the input,
+// so a fixed effort would find fewer of them in a larger one.
+fn effort_for(input_size: Size) -> Size {
+  claim result >= default_effort
+
+  max(default_effort, 1000 * input_size)
+}
 
 // Reads a formula such as "a and not (b or c)". README.md lists the operators.
 pub fn parse_formula(text: Str) -> Formula fails ParseError { formula_text.parse(text) }
@@ -37,12 +46,13 @@ pub fn parse_formula(text: Str) -> Formula fails ParseError { formula_text.parse
 pub fn parse_table(text: Str) -> Table fails ParseError { table_text.parse(text) }
 
 // Returns a short rule that equals `formula` in every case in which `dont_care` is false. Its
-// variables are those of both formulas, in the order of their first appearance.
+// variables are those of both formulas, in the order of their first appearance. With no `effort`,
+// it allows 1,000 steps for each name that's written in them, and at least `default_effort`.
 pub fn simplify_formula(
   formula: Formula,
   dont_care: Formula = :constant(false),
   form: Form = :or_of_ands,
-  effort: Size = default_effort,
+  effort: Size? = none,
 ) -> Rule {
   claim formulas.lists_in_order(
     result.variables,
@@ -65,16 +75,15 @@ pub fn simplify_formula(
     result.is_no_longer_than(formulas.term_count(formula, form), formulas.names_in(formula).size)
   }
 
-  formulas.simplify(formula, dont_care, form, effort)
+  steps = effort else effort_for(formulas.name_count(formula) + formulas.name_count(dont_care))
+  formulas.simplify(formula, dont_care, form, steps)
 }
 
 // Returns a short rule that gives what the table does in every case that matters. It refuses a
-// table that gives a case as both true and false, leaves one out or has the wrong shape.
-pub fn simplify_table(
-  source: Table,
-  form: Form = :or_of_ands,
-  effort: Size = default_effort,
-) -> Rule fails TableError {
+// table that gives a case as both true and false, leaves one out or has the wrong shape. With no
+// `effort`, it allows 1,000 steps for each cell that isn't a dash, and at least `default_effort`.
+pub fn simplify_table(source: Table, form: Form = :or_of_ands, effort: Size? = none) -> Rule
+    fails TableError {
   claim succeeds == tables.is_acceptable(source)
   claim if fails problem { tables.is_real(source, problem) }
   claim if succeeds { result.variables == source.variables and result.form == form }
@@ -91,5 +100,5 @@ pub fn simplify_table(
     result.is_no_longer_than(tables.term_count(source, form), tables.cells_in_terms(source, form))
   }
 
-  tables.simplify(source, form, effort)
+  tables.simplify(source, form, effort else effort_for(tables.filled_cell_count(source)))
 }

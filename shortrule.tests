@@ -46,6 +46,18 @@ test "a table's text becomes a rule, unless it contradicts itself" {
   expect simplify_table(parse_table("a b | x\n1 - | 1\n- - | 0")) fails :contradiction(_)
 }
 
+test effort_for {
+  0         => 100_000_000
+  100_000   => 100_000_000
+  100_001   => 100_001_000
+  2_000_000 => 2_000_000_000
+}
+
+test "an input's size is its names with their repeats, or its cells that aren't dashes" {
+  expect formulas.name_count(parse_formula("a and not (a == b) or true -> c")) == 4
+  expect tables.filled_cell_count(parse_table("a b | x\n1 1 | 1\n0 - | -\nelse | 0")) == 3
+}
+
 // A generated formula is built by steps on a stack, so that its few names come up repeatedly.
 type Name = p | q | r | s | t
 type Step = push(Name) | push_constant(Bool) | negate | join_all | join_any | compare
@@ -101,6 +113,18 @@ test "a rule's terms come shortest first, whatever the effort" (
 ) {
   rule = simplify_formula(formula_of(steps), formula_of(ignored), form, effort)
   expect rule.terms.map(term => term.size).is_sorted()
+}
+
+test "a small input gets the same rule each time, and with no effort as with the default one" (
+  steps: List<Step>,
+  ignored: List<Step>,
+  form: Form,
+) {
+  formula = formula_of(steps)
+  dont_care = formula_of(ignored)
+  rule = simplify_formula(formula, dont_care, form)
+  expect simplify_formula(formula, dont_care, form) == rule
+  expect simplify_formula(formula, dont_care, form, default_effort) == rule
 }
 
 test "a short term goes ahead of longer ones with earlier variables" {

@@ -54,6 +54,17 @@ pub fn simplify(formula: Formula, dont_care: Formula, form: Form, effort: Size) 
   found
 }
 
+// Returns how many names are written in a formula, with their repeats.
+pub fn name_count(formula: Formula) -> Size {
+  match formula {
+    :constant(_) => 0
+    :variable(_) => 1
+    :negation(inner) => name_count(inner)
+    :all_of(parts) | :any_of(parts) => parts.sum(part => name_count(part))
+    :same(left, right) => name_count(left) + name_count(right)
+  }
+}
+
 fn add_names(formula: Formula, edit names: List<Text>) {
   claim names == with_new(old names, names_in(formula))
   claim every name: Text {

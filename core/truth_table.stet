@@ -95,6 +95,11 @@ pub fn simplify(source: Table, form: Form, effort: Size) -> Rule fails TableErro
   found
 }
 
+// Returns how many of a table's cells aren't dashes.
+pub fn filled_cell_count(source: Table) -> Size {
+  source.rows.sum(row => row.cells.count(cell => cell != :either))
+}
+
 fn check_shape(source: Table) fails TableError {
   claim succeeds == is_well_formed(source)
   claim if fails problem { is_real(source, problem) }

@@ -63,4 +63,8 @@ fn main() {
     simplify_table(observe(10_000, case => not three_terms(case)), :and_of_ors),
     "(not v3 or not v40) and (not v17 or v62 or not v95) and (not v55 or not v78 or v99)",
   )
+
+  // This effort is too little for so many rows.
+  given = simplify_table(observe(5000, three_terms), effort: shortrule.default_effort)
+  if given.terms.size == 3 { panic("an effort that was given has grown") }
 }
