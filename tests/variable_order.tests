@@ -1,7 +1,10 @@
 // Inputs whose variables belong together in another order than they first appear in. A test of a
 // large one fails by running out of time.
 
-import shortrule { Cell, Row, Table, parse_formula, simplify_formula, simplify_table }
+import random { Rng }
+import shortrule {
+  Cell, Form, Literal, Outcome, Row, Table, parse_formula, simplify_formula, simplify_table,
+}
 
 fn numbered(prefix: Str, count: Size) -> List<Text> {
   List.filled_by(count, n => "{prefix}{n + 1}")
@@ -38,4 +41,59 @@ test "a formula that first names one half of each pair is quick" {
     expect rule.text() == pairs("a", "b", count)
     expect rule.variables == numbered("a", count) + numbered("b", count)
   }
+}
+
+const drawn_width = 90
+
+// Returns terms that are their own shortest rule, in a rule's order. Each has two or three
+// variables of its own, from anywhere, and some also have one that they share.
+fn scattered_terms(edit rng: Rng) -> List<List<Literal>> {
+  var unused =
+    List.filled_by(drawn_width, variable => Literal { variable, value: rng.below(2) == 0 })
+  rng.shuffle(edit unused)
+  common = unused.remove(0)
+
+  var terms = List<List<Literal>>()
+  while unused.size >= 3 {
+    var term = unused.split_off(unused.size - 2 - rng.below(2))
+    if rng.below(2) == 0 { term.push(common) }
+    terms.push(term.sorted())
+  }
+
+  terms.sorted_by(term => (term.size, term[..]))
+}
+
+test "a table of small terms is quick, whatever the order of its columns and rows" {
+  var rng = random.new(each(0..5))
+  (form, outcome, opposite) =
+    each((Form.or_of_ands, Outcome.yes, Outcome.no), (Form.and_of_ors, Outcome.no, Outcome.yes))
+  terms = scattered_terms(edit rng)
+  var rows = terms.map(term => {
+    var cells = List.filled(drawn_width, Cell.either)
+    for literal in term {
+      cells[literal.variable] = if literal.value == (form == :or_of_ands) { :yes } else { :no }
+    }
+
+    Row { cells, outcome }
+  })
+
+  rng.shuffle(edit rows)
+  source = Table { variables: numbered("v", drawn_width), rows, otherwise: opposite }
+  expect simplify_table(source, form).terms == terms
+}
+
+test "a formula of small terms is quick, whatever order its names first appear in" {
+  var rng = random.new(each(0..5))
+  (form, outer, inner) =
+    each((Form.or_of_ands, " or ", " and "), (Form.and_of_ors, " and ", " or "))
+  names = numbered("v", drawn_width)
+  terms = scattered_terms(edit rng)
+  texts = terms.map(term => {
+    words =
+      term.map(literal => "{if literal.value { "" } else { "not " }}{names[literal.variable]}")
+    "({words.join(inner)})"
+  })
+
+  formula = parse_formula("({names.join(" or ")} or true) and ({texts.join(outer)})")
+  expect simplify_formula(formula, form: form).terms == terms
 }
