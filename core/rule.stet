@@ -1,13 +1,14 @@
 // The package's answer, in either of its forms.
 
-part proofs/rule
+part proofs/reorder, proofs/rule
 
 import ../search/propose { no_cover_is_shorter, propose }
 import ../syntax/formula_text
 import ./diagram { Diagram }
+import ./order { Order }
 import ./terms {
-  Literal, Term, covers, fits, is_shorter, is_shortest_first, length, literal_count, matches,
-  value_in,
+  Literal, Term, covers, fits, has_no_more_than, is_shorter, is_shortest_first, length,
+  literal_count, matches, value_in,
 }
 import ./tighten {
   Goal, covers_wanted, is_broadest, is_cover, is_needed, is_possible, is_valid, tighten,
@@ -142,6 +143,26 @@ pub fn find_rule(
   Rule { variables, form, terms, is_shortest }
 }
 
+// Turns a rule about an order's levels into one about the variables as they were given.
+pub fn restore_order(found: Rule, order: Order, variables: [Text]) -> Rule {
+  proved require order.variables.size == variables.size
+  claim result.variables == variables and result.is_shortest == found.is_shortest
+  claim is_restored(order, found, result)
+  claim has_no_more_than(result.terms, found.terms)
+
+  form = found.form
+  var terms = found.terms.map(term => order.restore(term))
+  spec unsorted = terms
+  prove are_restored(order, found.terms, unsorted)
+  prove literal_count(unsorted) == literal_count(found.terms)
+
+  // Sorts are stable, so this is the order that `tighten` would have given them.
+  terms.sort_by(term => if form == :or_of_ands { copy term } else { negated(term) })
+  terms.sort_by(term => term.size)
+  prove is_permutation(terms, unsorted)
+  Rule { variables, form, terms, is_shortest: found.is_shortest }
+}
+
 // An and-of-ors is the negation of an or-of-ands for the cases that should be false.
 fn goal_of_terms(goal: Goal, form: Form) -> Goal {
   match form {
@@ -163,9 +184,13 @@ pub spec fn Rule.agrees_with(self, required: fn([Bool]) -> Bool?) -> Bool {
 
 // Dropping any term, or any literal of a term, changes a case that matters.
 pub spec fn Rule.has_nothing_to_spare(self, required: fn([Bool]) -> Bool?) -> Bool {
-  every at, term in @terms {
-    not agree(@form, @terms.without(at), required) and every dropped in 0..term.size {
-      not agree(@form, @terms.with_item_at(at, term.without(dropped)), required)
+  is_tight(@form, @terms, required)
+}
+
+spec fn is_tight(form: Form, terms: [Term], required: fn([Bool]) -> Bool?) -> Bool {
+  every at, term in terms {
+    not agree(form, terms.without(at), required) and every dropped in 0..term.size {
+      not agree(form, terms.with_item_at(at, term.without(dropped)), required)
     }
   }
 }
