@@ -23,11 +23,11 @@ pub fn Order.given(variable_count: Size) -> Order {
   Order { variables, levels: variables }
 }
 
-// Returns the order of a list that has each variable once.
-pub fn Order.of(variables: [Size]) -> Order {
-  claim result.variables.size == variables.size
+// Returns an order that starts with these variables, if none of them is repeated.
+pub fn Order.starting_with(variables: [Size], variable_count: Size) -> Order {
+  claim result.variables.size == variable_count
 
-  var order = Order.given(variables.size)
+  var order = Order.given(variable_count)
   for level, variable in variables { order.swap_levels(level, order.levels[variable]) }
   order
 }
@@ -66,6 +66,9 @@ pub spec fn Order.is_same_case(self, by_level: [Bool], by_variable: [Bool]) -> B
 
 pub spec fn Order.by_variable(self, by_level: [Bool]) -> [Bool] {
   claim @is_same_case(by_level, result)
+  claim every variable: Size {
+    value_in(result, variable) == value_in(by_level, @level_of(variable))
+  }
 
   range_list(0, max(by_level.size, @levels.size))
     .map(variable => value_in(by_level, @levels.get(variable) else variable))

@@ -1,10 +1,13 @@
 // Tables that say what each combination of their variables gives.
 
+import ../search/budget { Budget, OutOfSteps }
+import ../search/ordering { Attempt, Group }
 import ../syntax/names { spelled }
 import ./diagram { Cases, Diagram, all_cases, no_cases }
-import ./rule { Form, Rule, find_rule, required_by, restate }
+import ./order { Order }
+import ./rule { Form, Rule, find_rule, required_by, restore_order, restoring_keeps_claims }
 import ./terms { Literal, Term, covers, literal_count, matches, value_in }
-import ./tighten { Goal }
+import ./tighten { Goal, is_possible }
 
 pub type Cell = no | yes | either
 pub type Outcome = no | yes | dont_care
@@ -64,35 +67,122 @@ pub fn simplify(source: Table, form: Form, effort: Size) -> Rule fails TableErro
   }
 
   check_shape(source)
-  var diagram = Diagram.new(source.variables.size)
-  var wanted = cases_given_as(edit diagram, source.rows, :yes)
-  var unwanted = cases_given_as(edit diagram, source.rows, :no)
-  both = diagram.intersection(wanted, unwanted)
-  if both != no_cases {
-    fail TableError.contradiction(contradiction_at(source, diagram.example(both)))
+  var attempt = Attempt.first(source.variables.size, filled_cell_count(source))
+  loop {
+    invariant attempt.order.variables.size == source.variables.size
+
+    rule = simplify_in_order(source, attempt, form, effort) catch OutOfSteps(_) {
+      attempt = attempt.next(groups_of(source))
+      continue
+    }
+
+    return rule
+  }
+}
+
+// Fails with OutOfSteps if the attempt doesn't have enough of them to build the table's diagram.
+fn simplify_in_order(source: Table, attempt: Attempt, form: Form, effort: Size) -> Rule {
+  proved require is_well_formed(source) and attempt.order.variables.size == source.variables.size
+
+  order = attempt.order
+  var diagram = Diagram.new(source.variables.size), budget = Budget.new(attempt.steps)
+  goal = goal_of(edit diagram, source, order, edit budget)
+  spec before = diagram
+  names = order.variables.map(variable => source.variables[variable])
+  found = find_rule(diagram, goal, written_terms(source, order, form), names, form, effort)
+  rule = restore_order(found, order, source.variables)
+  proof same_case_is_required_alike(source, order)
+  proof restoring_keeps_claims(
+    order,
+    found,
+    rule,
+    case => required_by(before, goal, case),
+    case => required(source, case),
+  )
+  rule
+}
+
+// Returns the cases that the table gives as true and as false, unless it has to be refused.
+fn goal_of(edit diagram: Diagram, source: Table, order: Order, edit budget: Budget) -> Goal {
+  proved require is_well_formed(source) and order.variables.size == source.variables.size
+  proved require diagram.variable_count == source.variables.size
+  claim diagram.extends(old diagram)
+  claim if fails TableError(problem) { is_real(source, problem) and not is_acceptable(source) }
+  claim if succeeds { is_acceptable(source) and is_possible(diagram, result) }
+  claim if succeeds {
+    every case: [Bool] {
+      required_by(diagram, result, case) == required(source, order.by_variable(case))
+    }
   }
 
-  ignored = cases_given_as(edit diagram, source.rows, :dont_care)
-  decided = diagram.union(wanted, unwanted)
-  listed = diagram.union(decided, ignored)
-  unlisted = diagram.difference(all_cases, listed)
+  var wanted = cases_given_as(edit diagram, source.rows, :yes, order, edit budget)
+  var unwanted = cases_given_as(edit diagram, source.rows, :no, order, edit budget)
+  both = budget.intersection(edit diagram, wanted, unwanted)
+  if both != no_cases {
+    fail TableError.contradiction(contradiction_at(source, first_case(edit diagram, both, order)))
+  }
+
+  ignored = cases_given_as(edit diagram, source.rows, :dont_care, order, edit budget)
+  decided = budget.union(edit diagram, wanted, unwanted)
+  listed = budget.union(edit diagram, decided, ignored)
+  unlisted = budget.difference(edit diagram, all_cases, listed)
   match source.otherwise {
-    some(:yes) => wanted = diagram.union(wanted, unlisted)
-    some(:no) => unwanted = diagram.union(unwanted, unlisted)
+    some(:yes) => wanted = budget.union(edit diagram, wanted, unlisted)
+    some(:no) => unwanted = budget.union(edit diagram, unwanted, unlisted)
     some(:dont_care) => {}
     none => if unlisted != no_cases {
       fail TableError.missing_case(Case {
         variables: source.variables,
-        values: diagram.example(unlisted),
+        values: first_case(edit diagram, unlisted, order),
       })
     }
   }
 
-  goal = Goal { wanted, unwanted }
-  spec before = diagram
-  found = find_rule(diagram, goal, written_terms(source, form), source.variables, form, effort)
-  proof restate(found, case => required_by(before, goal, case), case => required(source, case))
-  found
+  prove every case: [Bool] { is_settled(source, order.by_variable(case)) }
+  prove every case: [Bool] { is_settled(source, case) } by {
+    only_values_count(source, order.by_variable(order.by_level(case)), case)
+  }
+
+  Goal { wanted, unwanted }
+}
+
+// Returns the case of a set that a full table would list first, whatever the diagram's order is.
+fn first_case(edit diagram: Diagram, set: Cases, order: Order) -> List<Bool> {
+  require set != no_cases, set < diagram.nodes.size
+  proved require order.levels.size == diagram.variable_count
+  claim diagram.extends(old diagram) and result.size == diagram.variable_count
+  claim any case: [Bool] {
+    (old diagram).has(set, case) and result == order.by_variable(case)
+  }
+
+  // In the given order, that's already the set's example.
+  var left = set
+  if not order.levels.is_sorted() {
+    for level in order.levels {
+      invariant diagram.extends(old diagram) and diagram.knows(left)
+      invariant every case: [Bool] {
+        if diagram.has(left, case) { (old diagram).has(set, case) }
+      }
+
+      is_false = diagram.of_literal(Literal { variable: level, value: false })
+      earlier = diagram.intersection(left, is_false)
+      if earlier != no_cases { left = earlier }
+    }
+  }
+
+  by_level = diagram.example(left)
+  values = order.levels.map(level => by_level[level])
+  prove values == order.by_variable(by_level)
+  values
+}
+
+// A row with no dashes says nothing about which variables belong together.
+fn groups_of(source: Table) -> List<Group> {
+  given = Order.given(source.variables.size)
+  source.rows.filter_map(row => {
+    members = term_of(row.cells, given).map(literal => literal.variable)
+    if members.size < row.cells.size { Group { size: members.size, members } } else { none }
+  })
 }
 
 // Returns how many of a table's cells aren't dashes.
@@ -113,29 +203,44 @@ fn check_shape(source: Table) fails TableError {
   }
 }
 
-fn cases_given_as(edit diagram: Diagram, rows: [Row], outcome: Outcome) -> Cases {
-  claim diagram.extends(old diagram) and diagram.knows(result)
-  claim every case: [Bool] { diagram.has(result, case) == is_given(rows, case, outcome) }
+fn cases_given_as(
+  edit diagram: Diagram,
+  rows: [Row],
+  outcome: Outcome,
+  order: Order,
+  edit budget: Budget,
+) -> Cases {
+  proved require every row in rows { row.cells.size == order.variables.size }
+  claim diagram.extends(old diagram)
+  claim if succeeds {
+    diagram.knows(result) and every case: [Bool] {
+      diagram.has(result, case) == is_given(rows, order.by_variable(case), outcome)
+    }
+  }
 
   var set = no_cases
   for row in rows {
     if row.outcome != outcome { continue }
-    matched = diagram.of_term(term_of(row.cells))
-    set = diagram.union(set, matched)
+    matched = diagram.of_term(term_of(row.cells, order))
+    set = budget.union(edit diagram, set, matched)
   }
 
   set
 }
 
 // Returns the rows that give what a term of this form does, unless they leave out some such cases.
-fn written_terms(source: Table, form: Form) -> List<Term>? {
+fn written_terms(source: Table, order: Order, form: Form) -> List<Term>? {
+  proved require every row in source.rows { row.cells.size == order.variables.size }
+
   spec given = if form == :or_of_ands { Outcome.yes } else { Outcome.no }
 
   claim (result is not none) == is_term_list(source, form)
   claim if result is some(terms) {
     terms.size == term_count(source, form)
       and literal_count(terms) == cells_in_terms(source, form)
-      and every case: [Bool] { covers(terms, case) == is_given(source.rows, case, given) }
+      and every case: [Bool] {
+        covers(terms, case) == is_given(source.rows, order.by_variable(case), given)
+      }
   }
 
   outcome = if form == :or_of_ands { Outcome.yes } else { Outcome.no }
@@ -143,21 +248,28 @@ fn written_terms(source: Table, form: Form) -> List<Term>? {
 
   var terms = List<Term>()
   for row in source.rows {
-    if row.outcome == outcome { terms.push(term_of(row.cells)) }
+    if row.outcome == outcome { terms.push(term_of(row.cells, order)) }
   }
 
   terms
 }
 
-fn term_of(cells: [Cell]) -> Term {
+// Returns a row's cells as a term about the order's levels.
+fn term_of(cells: [Cell], order: Order) -> Term {
+  require cells.size == order.variables.size
   claim result.size == cells.count(cell => cell != :either)
-  claim every case: [Bool] { matches(result, case) == lists(cells, case) }
+  claim every case: [Bool] {
+    matches(result, case) == lists(cells, order.by_variable(case))
+  }
 
   var term = Term()
   for variable, cell in cells {
-    if cell != :either { term.push(Literal { variable, value: cell == :yes }) }
+    if cell != :either {
+      term.push(Literal { variable: order.levels[variable], value: cell == :yes })
+    }
   }
 
+  term.sort()
   term
 }
 
@@ -174,7 +286,7 @@ fn first_row(rows: [Row], case: [Bool], outcome: Outcome) -> Size {
 
   found = rows.find_where(row => {
     row.outcome == outcome
-      and term_of(row.cells).all(literal => case[literal.variable] == literal.value)
+      and every variable, cell in row.cells { cell == :either or (cell == :yes) == case[variable] }
   })
 
   found else panic("the case came from these rows")
@@ -195,10 +307,12 @@ pub spec fn required(source: Table, case: [Bool]) -> Bool? {
 }
 
 pub spec fn is_acceptable(source: Table) -> Bool {
-  is_well_formed(source) and every case: [Bool] {
-    not (is_given(source.rows, case, :yes) and is_given(source.rows, case, :no))
-      and (source.otherwise is not none or any row in source.rows { lists(row.cells, case) })
-  }
+  is_well_formed(source) and every case: [Bool] { is_settled(source, case) }
+}
+
+spec fn is_settled(source: Table, case: [Bool]) -> Bool {
+  not (is_given(source.rows, case, :yes) and is_given(source.rows, case, :no))
+    and (source.otherwise is not none or any row in source.rows { lists(row.cells, case) })
 }
 
 // For an or-of-ands, the rows that give true are a list of terms, unless `otherwise` gives true
@@ -259,5 +373,23 @@ spec fn is_given(rows: [Row], case: [Bool], outcome: Outcome) -> Bool {
 spec fn lists(cells: [Cell], case: [Bool]) -> Bool {
   every variable, cell in cells {
     cell != if value_in(case, variable) { Cell.no } else { Cell.yes }
+  }
+}
+
+proof fn only_values_count(source: Table, a: [Bool], b: [Bool]) {
+  require every variable: Size { value_in(a, variable) == value_in(b, variable) }
+  claim required(source, a) == required(source, b)
+    and is_settled(source, a) == is_settled(source, b)
+
+  prove every row in source.rows { lists(row.cells, a) == lists(row.cells, b) }
+}
+
+proof fn same_case_is_required_alike(source: Table, order: Order) {
+  claim every by_level: [Bool], case: [Bool] {
+    if order.is_same_case(by_level, case) {
+      required(source, order.by_variable(by_level)) == required(source, case)
+    }
+  } by {
+    only_values_count(source, order.by_variable(by_level), case)
   }
 }

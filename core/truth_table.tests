@@ -1,3 +1,4 @@
+import random
 import ./helpers { every_case }
 
 const effort = 1_000_000
@@ -86,4 +87,25 @@ test "a table is refused or obeyed, as a search of its rows says" (
       expect not (given[at].is_empty() and otherwise == opposite)
     }
   }
+}
+
+// Returns the length of a table's shortest rule, or the reason that it's refused.
+fn outcome_in_order(source: Table, order: Order, form: Form) -> Text {
+  attempt = Attempt { order, steps: effort, is_guess: true }
+  rule = simplify_in_order(source, attempt, form, effort) catch TableError(e) { return e.text() }
+  "{rule.terms.size} {rule.terms.sum(term => term.size)} {rule.is_shortest}"
+}
+
+test "the diagram's order changes neither a refusal nor the length of a shortest rule" (
+  drawn: List<([Cell; 4], Outcome)>,
+  otherwise: Outcome?,
+  form: Form,
+  seed: u32,
+) {
+  rows = drawn.map(((cells, outcome)) => Row { cells: copy cells[..], outcome })
+  source = Table { variables: ["a", "b", "c", "d"], rows, otherwise }
+  var rng = random.new(seed), shuffled: List<Size> = [0, 1, 2, 3]
+  rng.shuffle(edit shuffled)
+  expect outcome_in_order(source, Order.starting_with(shuffled, 4), form)
+    == outcome_in_order(source, Order.given(4), form)
 }

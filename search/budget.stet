@@ -59,7 +59,19 @@ pub fn Budget.union(edit self, edit diagram: Diagram, a: Cases, b: Cases) -> Cas
   @choose(edit diagram, a, all_cases, b)
 }
 
-fn Budget.choose(
+pub fn Budget.difference(edit self, edit diagram: Diagram, a: Cases, b: Cases) -> Cases {
+  require a < diagram.nodes.size, b < diagram.nodes.size
+  claim diagram.extends(old diagram)
+  claim if succeeds {
+    diagram.knows(result) and every case: [Bool] {
+      diagram.has(result, case) == (diagram.has(a, case) and not diagram.has(b, case))
+    }
+  }
+
+  @choose(edit diagram, b, no_cases, a)
+}
+
+pub fn Budget.choose(
   edit self,
   edit diagram: Diagram,
   test: Cases,

@@ -34,6 +34,19 @@ test "a table with all of its roles before its resources is quick" {
   }
 }
 
+test "such a table's refusal shows its first bad case, in the order of its columns" {
+  var source = permissions(20)
+  source.rows.push(Row { cells: List.filled(40, Cell.either), outcome: :no })
+  _ = simplify_table(source) catch :contradiction(found) {
+    expect found.case.variables == source.variables
+    expect found.case.values == List.filled_by(40, at => at % 20 == 19)
+    expect (found.true_row, found.false_row) == (19, 20)
+    return
+  }
+
+  panic("the table wasn't refused")
+}
+
 test "a formula that first names one half of each pair is quick" {
   for count in [20, 50] {
     text = "({numbered("a", count).join(" or ")}) and ({pairs("a", "b", count)})"

@@ -1,0 +1,57 @@
+// Chooses the order of a diagram's variables. A diagram is only small if variables that belong
+// together are near each other, and any guess at which those are can be wrong. So the given order
+// and a guessed one take turns, with more steps each time, until one of them builds the diagram.
+
+import ../core/order { Order }
+import ./budget { steps_per_lookup }
+
+// A row, or a part of a formula, which uses `size` variables and so draws its members together.
+pub data Group { size: Size, members: List<Size> }
+
+// A try at building a diagram, which may take this many steps.
+pub data Attempt { order: Order, steps: Size, is_guess: Bool }
+
+// It has enough steps for a diagram that's about as large as its input.
+pub fn Attempt.first(variable_count: Size, input_size: Size) -> Attempt {
+  steps = 16 * steps_per_lookup * (input_size + 1)
+  Attempt { order: Order.given(variable_count), steps, is_guess: false }
+}
+
+// Returns what to try if this attempt runs out of steps.
+pub fn Attempt.next(self, groups: [Group]) -> Attempt {
+  claim result.order.variables.size == @order.variables.size
+
+  variable_count = @order.variables.size
+  if @is_guess {
+    Attempt { order: Order.given(variable_count), steps: 4 * @steps, is_guess: false }
+  } else {
+    Attempt { order: gather(variable_count, groups), steps: @steps, is_guess: true }
+  }
+}
+
+// Each variable starts in a run of its own. From the smallest group to the largest, each joins its
+// members' runs end to end. If sizes tie, the group whose members are in fewer others goes first.
+fn gather(variable_count: Size, groups: [Group]) -> Order {
+  claim result.variables.size == variable_count
+
+  var uses_of = List.filled(variable_count, 0)
+  for group in groups {
+    for member in group.members { uses_of[member] += 1 }
+  }
+
+  var runs = List.filled_by(variable_count, variable => List<Size>.filled(1, variable))
+  var run_of: List<Size> = List.filled_by(variable_count, variable => variable)
+  for group in groups.sorted_by(each => (each.size, each.members.sum(member => uses_of[member]))) {
+    // Leaving the longest run in place means that no variable moves more than log n times.
+    longest =
+      group.members.map(member => run_of[member]).max_by(run => runs[run].size) else continue
+    for member in group.members {
+      if run_of[member] == longest { continue }
+      moved = replace(edit runs[run_of[member]], [])
+      for variable in moved { run_of[variable] = longest }
+      runs[longest].append(moved)
+    }
+  }
+
+  Order.starting_with(runs.flat_map(run => run), variable_count)
+}

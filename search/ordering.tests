@@ -1,0 +1,35 @@
+type Variable = Int where 0 <= it < 8
+
+fn groups_of(lists: [List<Size>]) -> List<Group> {
+  lists.map(members => Group { size: members.size, members })
+}
+
+test "small groups come together ahead of large ones" {
+  expect gather(6, groups_of([[0, 1, 2], [0, 3], [1, 4], [2, 5]])).variables == [0, 3, 1, 4, 2, 5]
+}
+
+test "of groups of one size, those with rarer members come together first" {
+  groups = groups_of([[0, 1], [0, 2], [1, 2], [0, 3], [1, 4], [2, 5]])
+  expect gather(6, groups).variables == [0, 3, 1, 4, 2, 5]
+}
+
+test "the smallest group ends up side by side, whatever the others are" (
+  a: Variable,
+  b: Variable,
+  others: List<List<Variable>>,
+) {
+  var groups = others.map(members => Group { size: 3, members: members.map(each => Size(each)) })
+  groups.push(Group { size: 2, members: [a, b] })
+  order = gather(8, groups)
+  expect (order.levels[a] - order.levels[b]).abs() <= 1
+}
+
+test "a guess gets as many steps as the given order did, which then gets more" {
+  groups = groups_of([[0, 2]])
+  first = Attempt.first(3, 2)
+  second = first.next(groups)
+  third = second.next(groups)
+  expect first.order.variables == [0, 1, 2]
+  expect second.order.variables == [0, 2, 1] and second.steps == first.steps
+  expect third.order == first.order and third.steps > first.steps
+}
