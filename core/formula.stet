@@ -2,9 +2,12 @@
 
 part proofs/formula
 
+import ../search/budget { Budget, OutOfSteps }
+import ../search/ordering { Attempt, Group }
 import ./diagram { Cases, Diagram, all_cases, no_cases }
-import ./rule { Form, Rule, find_rule, required_by, restate }
-import ./terms { Literal, Term, covers, literal_count, matches, value_in }
+import ./order { Order }
+import ./rule { Form, Rule, find_rule, required_by, restore_order, restoring_keeps_claims }
+import ./terms { Literal, Term, covers, is_shorter, literal_count, matches, value_in }
 import ./tighten { Goal }
 
 pub type Formula =
@@ -36,22 +39,92 @@ pub fn simplify(formula: Formula, dont_care: Formula, form: Form, effort: Size) 
   proof additions_join([], names_in(formula), names_in(dont_care))
   proof additions_are_in_order(names_in(formula) + names_in(dont_care))
 
-  var diagram = Diagram.new(variables.size)
-  true_cases = cases_of(edit diagram, formula, variables)
-  ignored = cases_of(edit diagram, dont_care, variables)
-  relevant = diagram.difference(all_cases, ignored)
-  wanted = diagram.intersection(relevant, true_cases)
-  unwanted = diagram.difference(relevant, true_cases)
+  var attempt = Attempt.first(variables.size, name_count(formula) + name_count(dont_care))
+  loop {
+    invariant attempt.order.variables.size == variables.size
+
+    rule = simplify_in_order(
+      formula, dont_care, variables, attempt, form, effort,
+    ) catch OutOfSteps(_) {
+      attempt = attempt.next(groups_of(formula, dont_care, variables))
+      continue
+    }
+
+    return rule
+  }
+}
+
+// Fails with OutOfSteps if the attempt doesn't have enough of them to build the formulas' diagram.
+fn simplify_in_order(
+  formula: Formula,
+  dont_care: Formula,
+  variables: [Text],
+  attempt: Attempt,
+  form: Form,
+  effort: Size,
+) -> Rule {
+  proved require attempt.order.variables.size == variables.size and are_distinct(variables)
+  claim if succeeds and is_term_list(formula, form) {
+    result.is_no_longer_than(term_count(formula, form), names_in(formula).size)
+  }
+
+  order = attempt.order
+  names = order.variables.map(variable => variables[variable])
+  var diagram = Diagram.new(variables.size), budget = Budget.new(attempt.steps)
+  true_cases = cases_of(edit diagram, formula, names, edit budget)
+  ignored = cases_of(edit diagram, dont_care, names, edit budget)
+  relevant = budget.difference(edit diagram, all_cases, ignored)
+  wanted = budget.intersection(edit diagram, relevant, true_cases)
+  unwanted = budget.difference(edit diagram, relevant, true_cases)
   goal = Goal { wanted, unwanted }
   spec before = diagram
-  written = written_terms(formula, form, variables)
-  found = find_rule(diagram, goal, written, variables, form, effort)
-  proof restate(
+  written = written_terms(formula, form, names)
+  found = find_rule(diagram, goal, written, names, form, effort)
+  prove if written is some(own) { not is_shorter(own, found.terms) }
+  rule = restore_order(found, order, variables)
+  proof same_case_is_required_alike(formula, dont_care, variables, names, order)
+  proof restoring_keeps_claims(
+    order,
     found,
+    rule,
     case => required_by(before, goal, case),
     case => required(formula, dont_care, variables, case),
   )
-  found
+  rule
+}
+
+fn groups_of(formula: Formula, dont_care: Formula, variables: [Text]) -> List<Group> {
+  var groups = List<Group>()
+  _ = add_groups(formula, variables, edit groups)
+  _ = add_groups(dont_care, variables, edit groups)
+  groups
+}
+
+// How many names a part of a formula has, and the variable that stands for it in a larger group.
+// That's its newest one, since the older ones are likelier to be shared with other parts.
+data Summary { size: Size, newest: Size? }
+
+// Adds a group for each operator that joins parts of a formula.
+fn add_groups(formula: Formula, variables: [Text], edit groups: List<Group>) -> Summary {
+  var joined = List<Summary>()
+  match formula {
+    :constant(_) => return Summary { size: 0, newest: none }
+    :variable(name) => return Summary { size: 1, newest: position(variables, name) }
+    :negation(inner) => return add_groups(inner, variables, edit groups)
+    :all_of(parts) | :any_of(parts) => for part in parts {
+      joined.push(add_groups(part, variables, edit groups))
+    }
+    :same(left, right) => {
+      joined.push(add_groups(left, variables, edit groups))
+      joined.push(add_groups(right, variables, edit groups))
+    }
+  }
+
+  size = joined.sum(part => part.size)
+  members = joined.filter_map(part => part.newest)
+  newest = members.max()
+  groups.push(Group { size, members })
+  Summary { size, newest }
 }
 
 // Returns how many names are written in a formula, with their repeats.
@@ -175,10 +248,17 @@ fn position(variables: [Text], name: Text) -> Size {
 }
 
 // Returns the cases in which a formula is true.
-fn cases_of(edit diagram: Diagram, formula: Formula, variables: [Text]) -> Cases {
-  claim diagram.extends(old diagram) and diagram.knows(result)
-  claim every case: [Bool] {
-    diagram.has(result, case) == is_true(formula, variables, case)
+fn cases_of(
+  edit diagram: Diagram,
+  formula: Formula,
+  variables: [Text],
+  edit budget: Budget,
+) -> Cases {
+  claim diagram.extends(old diagram)
+  claim if succeeds {
+    diagram.knows(result) and every case: [Bool] {
+      diagram.has(result, case) == is_true(formula, variables, case)
+    }
   }
 
   match formula {
@@ -187,8 +267,8 @@ fn cases_of(edit diagram: Diagram, formula: Formula, variables: [Text]) -> Cases
       diagram.of_literal(Literal { variable: position(variables, name), value: true })
     }
     :negation(inner) => {
-      opposite = cases_of(edit diagram, inner, variables)
-      diagram.difference(all_cases, opposite)
+      opposite = cases_of(edit diagram, inner, variables, edit budget)
+      budget.difference(edit diagram, all_cases, opposite)
     }
 
     // Later parts tend to have later variables, so going backward rebuilds fewer nodes.
@@ -201,8 +281,8 @@ fn cases_of(edit diagram: Diagram, formula: Formula, variables: [Text]) -> Cases
             == every done in at..parts.size { is_true(parts[done], variables, case) }
         }
 
-        next = cases_of(edit diagram, part, variables)
-        set = diagram.intersection(next, set)
+        next = cases_of(edit diagram, part, variables, edit budget)
+        set = budget.intersection(edit diagram, next, set)
       }
 
       set
@@ -216,17 +296,17 @@ fn cases_of(edit diagram: Diagram, formula: Formula, variables: [Text]) -> Cases
             == any done in at..parts.size { is_true(parts[done], variables, case) }
         }
 
-        next = cases_of(edit diagram, part, variables)
-        set = diagram.union(next, set)
+        next = cases_of(edit diagram, part, variables, edit budget)
+        set = budget.union(edit diagram, next, set)
       }
 
       set
     }
     :same(left, right) => {
-      left_true = cases_of(edit diagram, left, variables)
-      right_true = cases_of(edit diagram, right, variables)
-      right_false = diagram.difference(all_cases, right_true)
-      diagram.choose(left_true, right_true, right_false)
+      left_true = cases_of(edit diagram, left, variables, edit budget)
+      right_true = cases_of(edit diagram, right, variables, edit budget)
+      right_false = budget.difference(edit diagram, all_cases, right_true)
+      budget.choose(edit diagram, left_true, right_true, right_false)
     }
   }
 }

@@ -110,3 +110,11 @@ test "a formula of small terms is quick, whatever order its names first appear i
   formula = parse_formula("({names.join(" or ")} or true) and ({texts.join(outer)})")
   expect simplify_formula(formula, form: form).terms == terms
 }
+
+// The pairs that never happen draw all of the roles together, which would be the worst order.
+test "a good order is kept when the guess is bad" {
+  triples = List.filled_by(24, n => "(role{n} and res{n} and paid{n})").join(" or ")
+  clashes = List.filled_by(23, n => "role{n} and role{n + 1}").join(" or ")
+  rule = simplify_formula(parse_formula(triples), parse_formula(clashes), effort: 0)
+  expect rule.text() == triples
+}

@@ -1,4 +1,5 @@
-// Why adding each new name to a list leaves it in the order of first appearance.
+// Why adding each new name to a list leaves it in the order of first appearance, and why a
+// formula means the same with its variables in another order.
 
 part of formula
 
@@ -18,4 +19,46 @@ proof fn additions_are_in_order(names: [Text]) {
   if names.is_empty() { return }
   before = names[..names.size - 1]
   additions_are_in_order(before)
+}
+
+spec fn are_distinct(names: [Text]) -> Bool {
+  every later in 0..names.size {
+    every earlier in 0..later { names[earlier] != names[later] }
+  }
+}
+
+proof fn same_case_is_required_alike(
+  formula: Formula,
+  dont_care: Formula,
+  variables: [Text],
+  names: [Text],
+  order: Order,
+) {
+  require are_distinct(variables), variables.size == order.variables.size
+  require names.size == variables.size
+  require every level, name in names { name == variables[order.variables[level]] }
+  claim every by_level: [Bool], case: [Bool] {
+    if order.is_same_case(by_level, case) {
+      required(formula, dont_care, names, by_level) == required(formula, dont_care, variables, case)
+    }
+  } by {
+    prove every variable, name in variables { names[order.levels[variable]] == name }
+    only_values_count(formula, names, by_level, variables, case)
+    only_values_count(dont_care, names, by_level, variables, case)
+  }
+}
+
+proof fn only_values_count(
+  formula: Formula,
+  names: [Text],
+  case: [Bool],
+  other_names: [Text],
+  other_case: [Bool],
+) {
+  require every name: Text {
+    (names.find(name) is some(at) and value_in(case, at))
+      == (other_names.find(name) is some(other) and value_in(other_case, other))
+  }
+
+  claim is_true(formula, names, case) == is_true(formula, other_names, other_case)
 }

@@ -82,11 +82,3 @@ proof fn rival_is_no_shorter(
     covers(cover, case) == (answer(form, rival, case) == (form == :or_of_ands))
   }
 }
-
-// It makes no difference how the required answers are described.
-pub proof fn restate(rule: Rule, first: fn([Bool]) -> Bool?, second: fn([Bool]) -> Bool?) {
-  require every case: [Bool] { first(case) == second(case) }
-  require rule.has_nothing_to_spare(first)
-  claim rule.has_nothing_to_spare(second)
-  claim if rule.has_no_shorter_rival(first) { rule.has_no_shorter_rival(second) }
-}
