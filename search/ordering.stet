@@ -29,8 +29,8 @@ pub fn Attempt.next(self, groups: [Group]) -> Attempt {
   }
 }
 
-// Each variable starts in a run of its own. From the smallest group to the largest, each joins its
-// members' runs end to end. If sizes tie, the group whose members are in fewer others goes first.
+// Each variable starts in a run of its own. Each group then joins its members' runs end to end.
+// Small groups of rare members go first, since a common variable can't be near all of its partners.
 fn gather(variable_count: Size, groups: [Group]) -> Order {
   claim result.variables.size == variable_count
 
@@ -41,7 +41,7 @@ fn gather(variable_count: Size, groups: [Group]) -> Order {
 
   var runs = List.filled_by(variable_count, variable => List<Size>.filled(1, variable))
   var run_of: List<Size> = List.filled_by(variable_count, variable => variable)
-  for group in groups.sorted_by(each => (each.size, each.members.sum(member => uses_of[member]))) {
+  for group in groups.sorted_by(each => each.size * each.members.sum(member => uses_of[member])) {
     // Leaving the longest run in place means that no variable moves more than log n times.
     longest =
       group.members.map(member => run_of[member]).max_by(run => runs[run].size) else continue

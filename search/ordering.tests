@@ -13,12 +13,13 @@ test "of groups of one size, those with rarer members come together first" {
   expect gather(6, groups).variables == [0, 3, 1, 4, 2, 5]
 }
 
-test "the smallest group ends up side by side, whatever the others are" (
+test "a pair ends up side by side, whatever much larger groups there are" (
   a: Variable,
   b: Variable,
   others: List<List<Variable>>,
 ) {
-  var groups = others.map(members => Group { size: 3, members: members.map(each => Size(each)) })
+  size = 4 * (others.sum(members => members.size) + 3)
+  var groups = others.map(members => Group { size, members: members.map(each => Size(each)) })
   groups.push(Group { size: 2, members: [a, b] })
   order = gather(8, groups)
   expect (order.levels[a] - order.levels[b]).abs() <= 1

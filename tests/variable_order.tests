@@ -118,3 +118,9 @@ test "a good order is kept when the guess is bad" {
   rule = simplify_formula(parse_formula(triples), parse_formula(clashes), effort: 0)
   expect rule.text() == triples
 }
+
+test "a name that every term shares doesn't pull the pairs apart" {
+  terms = List.filled_by(30, n => "(admin or role{n + 1}) and res{n + 1}").join(" or ")
+  formula = parse_formula("({numbered("role", 30).join(" or ")} or admin) and ({terms})")
+  expect simplify_formula(formula).terms.map(term => term.size) == List.filled(60, 2)
+}
