@@ -1,5 +1,7 @@
 // Tables that say what each combination of their variables gives.
 
+part proofs/truth_table
+
 import ../search/budget { Budget, OutOfSteps }
 import ../search/ordering { Attempt, Group }
 import ../syntax/names { spelled }
@@ -373,23 +375,5 @@ spec fn is_given(rows: [Row], case: [Bool], outcome: Outcome) -> Bool {
 spec fn lists(cells: [Cell], case: [Bool]) -> Bool {
   every variable, cell in cells {
     cell != if value_in(case, variable) { Cell.no } else { Cell.yes }
-  }
-}
-
-proof fn only_values_count(source: Table, a: [Bool], b: [Bool]) {
-  require every variable: Size { value_in(a, variable) == value_in(b, variable) }
-  claim required(source, a) == required(source, b)
-    and is_settled(source, a) == is_settled(source, b)
-
-  prove every row in source.rows { lists(row.cells, a) == lists(row.cells, b) }
-}
-
-proof fn same_case_is_required_alike(source: Table, order: Order) {
-  claim every by_level: [Bool], case: [Bool] {
-    if order.is_same_case(by_level, case) {
-      required(source, order.by_variable(by_level)) == required(source, case)
-    }
-  } by {
-    only_values_count(source, order.by_variable(by_level), case)
   }
 }
