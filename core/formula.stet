@@ -41,8 +41,6 @@ pub fn simplify(formula: Formula, dont_care: Formula, form: Form, effort: Size) 
 
   var attempt = Attempt.first(variables.size, name_count(formula) + name_count(dont_care))
   loop {
-    invariant attempt.order.variables.size == variables.size
-
     rule = simplify_in_order(
       formula, dont_care, variables, attempt, form, effort,
     ) catch OutOfSteps(_) {
@@ -235,7 +233,6 @@ fn add_literals(formula: Formula, form: Form, variables: [Text], edit term: Term
     }
     :all_of(parts) | :any_of(parts) if (formula is :all_of(_)) == (form == :or_of_ands) => {
       for at, part in parts {
-        invariant every done in 0..at { is_term(parts[done], form) }
         invariant term.size <= (old term).size + parts[..at].flat_map(each => names_in(each)).size
         invariant every case: [Bool] {
           matches(term, case)

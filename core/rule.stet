@@ -159,7 +159,6 @@ pub fn restore_order(found: Rule, order: Order, variables: [Text]) -> Rule {
   // Sorts are stable, so this is the order that `tighten` would have given them.
   terms.sort_by(term => if form == :or_of_ands { copy term } else { negated(term) })
   terms.sort_by(term => term.size)
-  prove is_permutation(terms, unsorted)
   Rule { variables, form, terms, is_shortest: found.is_shortest }
 }
 

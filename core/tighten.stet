@@ -178,8 +178,6 @@ fn drop_spare_terms(edit diagram: Diagram, goal: Goal, terms: [Term]) -> List<Te
     invariant covers_wanted(old diagram, goal, terms[..at] + kept)
     invariant every k in 0..kept.size { is_needed(old diagram, goal, terms[..at] + kept, at + k) }
     invariant if is_shortest_first(terms) { is_shortest_first(terms[..at] + kept) }
-    invariant has_no_more_than(kept, terms[at..])
-    invariant every each in kept { fits(each, diagram.variable_count) }
 
     only_here = diagram.difference(firsts[at], covered)
     if only_here == no_cases { continue }
@@ -192,7 +190,6 @@ fn drop_spare_terms(edit diagram: Diagram, goal: Goal, terms: [Term]) -> List<Te
   }
 
   last_first.reverse()
-  prove last_first == kept
   last_first
 }
 

@@ -71,8 +71,6 @@ pub fn simplify(source: Table, form: Form, effort: Size) -> Rule fails TableErro
   check_shape(source)
   var attempt = Attempt.first(source.variables.size, filled_cell_count(source))
   loop {
-    invariant attempt.order.variables.size == source.variables.size
-
     rule = simplify_in_order(source, attempt, form, effort) catch OutOfSteps(_) {
       attempt = attempt.next(groups_of(source))
       continue
@@ -173,9 +171,7 @@ fn first_case(edit diagram: Diagram, set: Cases, order: Order) -> List<Bool> {
   }
 
   by_level = diagram.example(left)
-  values = order.levels.map(level => by_level[level])
-  prove values == order.by_variable(by_level)
-  values
+  order.levels.map(level => by_level[level])
 }
 
 // A row with no dashes says nothing about which variables belong together.

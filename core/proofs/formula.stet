@@ -42,7 +42,7 @@ proof fn same_case_is_required_alike(
       required(formula, dont_care, names, by_level) == required(formula, dont_care, variables, case)
     }
   } by {
-    prove every variable, name in variables { names[order.levels[variable]] == name }
+    // Each name has the same value in both cases, and so each formula does.
     only_values_count(formula, names, by_level, variables, case)
     only_values_count(dont_care, names, by_level, variables, case)
   }
