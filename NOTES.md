@@ -31,4 +31,5 @@ None.
 - In a table's text, `#` starts a comment, the result's column needs a name, and `else` comes last.
 - A table's lines end with LF or CR LF. Digits and dashes need no spaces between them, so `10` is
   two cells.
+- A refusal shows the first bad case that a full table would list, counting up from all zeros.
 - A `TableError` holds rows' positions from 0, and its message counts them from 1.

@@ -39,7 +39,7 @@ demo/main.stet is another program to start from.
 | `"{rule}"` | Prints a rule as a formula that `parse_formula` can read. |
 | `rule.holds(case)` | Returns its answer, given a value for each of `rule.variables`. Those are a table's columns, or the names in the formulas in order of first appearance. |
 | `rule.terms` | Its terms, shortest first. Each is a list of `Literal { variable, value }`, where `variable` is a position in `rule.variables`. |
-| `rule.irrelevant()` | Returns the variables that it doesn't use. |
+| `rule.irrelevant()` | Returns the variables that it doesn't use, all of which can be ignored together. |
 | `rule.is_shortest` | True if the search showed that no rule of this form has fewer terms, or as many terms and fewer variables in them. |
 
 `form` is `:or_of_ands`, which is the default, or `:and_of_ors`.
@@ -80,19 +80,24 @@ For an and-of-ors, swap "and" with "or", and true with false.
 |-|-|-|
 | A random table of 8 variables | 2 ms | yes |
 | A random table of 12 variables | 0.2 s | no |
-| A random table of 16 variables (65,536 rows) | 1.3 s | no |
-| A random table of 20 variables (a million rows) | 23 s, and 3.4 GB | no |
-| 2,000 rows of 100 variables, which follow a rule of three terms | 0.5 s | no, though it finds that rule |
-| 10,000 such rows | 1.3 s | no, and it has over 1,000 terms |
-| The same, with three times the default effort | 2.7 s | no, though it finds that rule |
+| A random table of 16 variables (65,536 rows) | 5 s | no |
+| A random table of 20 variables (a million rows) | 155 s, and 7.8 GB | no |
+| The same, with `effort: default_effort` | 23 s, and 3.6 GB | no |
+| 2,000 rows of 100 variables, which follow a rule of three terms | 0.8 s | no, though it finds that rule |
+| 20,000 such rows | 10 s, and 1.6 GB | no, though it finds that rule |
+| 50 role columns and then 50 resource columns, with a row for each of 50 pairs | 5 ms | yes |
 | An or of 500 pairs (1,000 variables) | 0.3 s | yes |
 | An or of 2,000 pairs | 5 s, and 1.8 GB | no, though it finds that rule |
 
 `effort` only limits the search, so run untrusted input under limits of your own.
 - The answer can be huge. "An odd number of these 30" needs 2^29 terms.
-- Cases are kept in a decision diagram, which is only small if variables that belong together first
-  appear near each other. `(a1 or … or a20) and (a1 and b1 or … or a20 and b20)` takes half a minute
-  and gigabytes, and is instant with its two halves swapped.
+- Cases are kept in a decision diagram, which is only small if variables that belong together are
+  near each other in it. Two orders take turns until one has built it: yours, and one that brings
+  together the variables of each row or part of a formula, starting with small ones whose variables
+  are rare. Your own order is still the one in `variables`, `holds` and errors.
+- So an input can still be slow if each of its variables belongs with several others, in a web that
+  neither order untangles. A table in which each of 30 roles has 4 of 30 resources, chosen at
+  random, takes over 15 s and gigabytes.
 - Checking a rule can take a pass over that diagram for each of its literals, so with thousands of
   variables, time and memory can grow with the square of their number.
 - Each variable takes stack space, and so does each level of a `Formula` that you build yourself. A
@@ -129,9 +134,14 @@ These are only tested:
 - That the search finishes, so that `is_shortest` is ever true. It does on every table of three
   variables, random ones of five and six, and formulas of fifteen in three parts, all of which are
   also compared with an exhaustive search.
-- How short a rule is when `is_shortest` is false, on a few large inputs.
+- How much shorter than its input a rule is when `is_shortest` is false, on a few large inputs. With
+  no effort given, the rules behind tables of up to 20,000 observations are found.
+- The effort for a call that gives none, on examples, and that a repeated call gives the same rule,
+  on drawn formulas. The package reads no clock and draws no random numbers.
+- That the diagram's order doesn't change which case a refusal shows, on drawn tables.
 - Time and memory. Drawn inputs limit the steps that it takes to combine two sets of cases, to merge
-  cases within an effort, and to check a rule.
+  cases within an effort, and to check a rule. Drawn terms over shuffled variables have to finish
+  within a test's time limit.
 - That the other calls end and don't panic. Indexes and sums that aren't proved safe are checked at
   run time.
 
@@ -140,4 +150,5 @@ These are only tested:
 ## Where things are
 shortrule.stet is the interface, and has the claims about its calls. search/ proposes terms, and
 proves that a search which finishes has overlooked nothing shorter. core/tighten.stet then makes
-those terms right, and syntax/ reads and writes text. Lemmas are in core/proofs/ and search/proofs/.
+those terms right. search/ordering.stet chooses the diagram's order, and syntax/ reads and writes
+text. Lemmas are in core/proofs/ and search/proofs/.
