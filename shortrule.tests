@@ -27,7 +27,18 @@ test "cases that don't matter shorten a rule" {
 test "a rule comes in either form" {
   expect simplified("a or b and not c") == "a or (b and not c)"
   expect simplified("a or b and not c", form: :and_of_ors) == "(a or b) and (a or not c)"
-  expect simplified("`x > 1` and b", form: each(Form.all)) == "`x > 1` and b"
+  expect simplified("`x > 1` and `x > y`", form: each(Form.all)) == "x > 1 and `x > y`"
+}
+
+test "a comparison prints without backticks if it reads back as the same name" {
+  expect simplified("not age>=65 and `n == 3.0`") == "not (age >= 65) and n == 3.0"
+  text = each("`age>=65`", "not `age  >= 65`", "not `null`", "s == \"a`b\"\"\"")
+  expect simplified(text) == text
+}
+
+test "a refusal shows each comparison in parentheses" {
+  case = Case { variables: ["age >= 18", "member", "n<1"], values: [true, false, true] }
+  expect case.text() == "[(age >= 18)=1 member=0 `n<1`=1]"
 }
 
 test "a rule that's always the same is a constant" {
@@ -55,6 +66,7 @@ test effort_for {
 
 test "an input's size is its names with their repeats, or its cells that aren't dashes" {
   expect formulas.name_count(parse_formula("a and not (a == b) or true -> c")) == 4
+  expect formulas.name_count(parse_formula("n > 1 or n == null")) == 2
   expect tables.filled_cell_count(parse_table("a b | x\n1 1 | 1\n0 - | -\nelse | 0")) == 3
 }
 

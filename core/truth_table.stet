@@ -4,7 +4,7 @@ part proofs/truth_table
 
 import ../search/budget { Budget, OutOfSteps }
 import ../search/ordering { Attempt, Group }
-import ../syntax/names { spelled }
+import ../syntax/names { spelled, spelled_as_operand }
 import ./diagram { Cases, Diagram, all_cases, no_cases }
 import ./order { Order }
 import ./rule { Form, Rule, find_rule, required_by, restore_order, restoring_keeps_claims }
@@ -37,7 +37,7 @@ pub type TableError =
 pub Case is Shown {
   fn text(self) -> Text {
     var parts = List<Text>()
-    for at, name in @variables { parts.push("{spelled(name)}={Int(@values[at])}") }
+    for at, name in @variables { parts.push("{spelled_as_operand(name)}={Int(@values[at])}") }
     "[{parts.join(" ")}]"
   }
 }

@@ -4,7 +4,7 @@ import scan { ParseError, Scanner }
 import ../core/formula { Formula }
 import ../core/rule { Form, Rule }
 import ../core/terms { Literal }
-import ./names { eat_keyword, read_name, spelled }
+import ./names { eat_keyword, read_name, spelled, spelled_as_operand }
 
 // Each level of parentheses takes stack space, here and in all that walks the formula.
 const max_nesting = 500
@@ -110,6 +110,6 @@ pub fn write(rule: Rule) -> Text {
 }
 
 fn write_literal(literal: Literal, variables: [Text]) -> Text {
-  name = spelled(variables[literal.variable])
-  if literal.value { name } else { "not {name}" }
+  name = variables[literal.variable]
+  if literal.value { spelled(name) } else { "not {spelled_as_operand(name)}" }
 }

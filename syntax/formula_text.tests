@@ -32,6 +32,37 @@ test "any other name goes in backticks" {
     == :any_of([:variable("age > 18"), :variable("or"), :variable("a`b")])
 }
 
+test "a comparison is one variable, named as written but for the spaces around its operator" {
+  expect parse("age==18") == :variable("age == 18")
+  expect parse("t\n  <-04.50") == :variable("t < -04.50")
+  expect parse(`state  ==  "open"`) == :variable(`state == "open"`)
+  expect parse(`user.name!="a  ""b"" or"`) == :variable(`user.name != "a  ""b"" or"`)
+  expect parse("größe != NULL") == :variable("größe != NULL")
+}
+
+test "a comparison stands wherever a name can" {
+  adult = Formula.variable("age >= 18")
+  expect parse("not age >= 18") == :negation(adult)
+  expect parse("age >= 18 == a") == :same(adult, a)
+  expect parse("a == b == 1") == :same(a, :variable("b == 1"))
+  expect parse("age>=18->a") == :any_of([:negation(adult), a])
+  expect parse("a == nullable") == :same(a, :variable("nullable"))
+}
+
+test "a comparison of any other shape is refused, with its place" {
+  no_operand = "expected a variable, true, false or an opening parenthesis"
+  expect problem_with("18 <= age") == "1:1 {no_operand}"
+  expect problem_with("a < b") == "1:5 expected a number after <"
+  expect problem_with(`plan < "pro"`) == "1:8 expected a number after <"
+  expect problem_with("age > null") == "1:7 expected a number after >"
+  expect problem_with("n > 1.") == "1:7 expected a digit"
+  expect problem_with("n > 1e3") == "1:6 expected the end of the number"
+  expect problem_with(`plan == "pro` + each("", "\n\"", `""`))
+    == "1:9 this text has no closing quote on its line"
+  expect problem_with(each("null and a", "Null == a")) == "1:1 {no_operand}"
+  expect problem_with("`age` > 18") == "1:7 expected an operator or the end"
+}
+
 test "every name reads back as it was spelled" (name: Text) {
   expect parse(spelled(name)) == :variable(name)
 }
@@ -40,8 +71,6 @@ test "a mistake is reported with its place" {
   no_operand = "expected a variable, true, false or an opening parenthesis"
   expect problem_with("") == "1:1 {no_operand}"
   expect problem_with("a and\n  or b") == "2:3 {no_operand}"
-  expect problem_with("age == 18") == "1:8 {no_operand}"
-  expect problem_with("state == \"open\"") == "1:10 {no_operand}"
   expect problem_with("¬a") == "1:1 {no_operand}"
   expect problem_with("a b") == "1:3 expected an operator or the end"
   expect problem_with("(a or b") == "1:8 expected an operator or a closing parenthesis"

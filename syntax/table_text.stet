@@ -34,14 +34,27 @@ pub fn parse(text: Str) -> Table fails ParseError {
 fn read_heading(edit input: Scanner) -> List<Text> {
   var variables = List<Text>()
   while not input.eat_token("|") {
-    variables.push(read_name(edit input) else fail input.error("expected a variable or a |"))
+    variables.push(read_column(edit input) else fail input.error("expected a variable or a |"))
     expect_more(input, "a variable or a |")
   }
 
   expect_more(input, "a name for the result")
-  if read_name(edit input) is none { fail input.error("expected a name for the result") }
+  if read_column(edit input) is none { fail input.error("expected a name for the result") }
   expect_line_end(input)
   variables
+}
+
+fn read_column(edit input: Scanner) -> Text? {
+  _ = input.skip_to_token()
+  start = input.offset()
+  name = try read_name(edit input)
+
+  // A line break in backticks is part of the name.
+  if input.text_since(start).has('\n') and not name.has('\n') {
+    fail input.error_at(start, "a comparison in a heading has to be on one line")
+  }
+
+  name
 }
 
 fn read_row(edit input: Scanner, width: Size) -> Row {

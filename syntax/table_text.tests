@@ -20,6 +20,15 @@ test "a table has a heading, rows, comments and an else row" {
   expect parse(text) == Table { variables: ["member", "spent > 50"], rows, otherwise: :no }
 }
 
+test "a heading can have comparisons" {
+  expect parse(
+    `age<18  plan == "a | b # c" member t != -1 n == null | cost > 0 # A note.`
+  ).variables == ["age < 18", `plan == "a | b # c"`, "member", "t != -1", "n == null"]
+  expect problem_with("n > 1e3 | x") == "1:6 expected the end of the number"
+  expect problem_with(each("a n >\n1 | 1", "a n # A note.\n> 1 | x"))
+    == "1:3 a comparison in a heading has to be on one line"
+}
+
 test "digits and dashes need no spaces between them" {
   expect parse("a b c|x\r\n1-0|1\r\n") == parse("a b c | x\n1 - 0 | 1")
 }
