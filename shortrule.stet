@@ -38,16 +38,16 @@ fn effort_for(input_size: Size) -> Size {
   max(default_effort, 1000 * input_size)
 }
 
-// Reads a formula such as "a and not (b or c)". README.md lists the operators.
+// Reads a formula such as "a and not (b or age >= 18)". README.md lists the operators.
 pub fn parse_formula(text: Str) -> Formula fails ParseError { formula_text.parse(text) }
 
 // Reads a table with a heading such as "a b | result" and rows such as "1 - | 0", which may end
 // with one such as "else | -".
 pub fn parse_table(text: Str) -> Table fails ParseError { table_text.parse(text) }
 
-// Returns a short rule that equals `formula` in every case in which `dont_care` is false. Its
-// variables are those of both formulas, in the order of their first appearance. With no `effort`,
-// it allows 1,000 steps for each name that's written in them, and at least `default_effort`.
+// Returns a short rule that equals `formula` in every possible case in which `dont_care` is false.
+// Its variables are those of both formulas, in the order of their first appearance. With no
+// `effort`, it allows 1,000 steps for each name written in them, and at least `default_effort`.
 pub fn simplify_formula(
   formula: Formula,
   dont_care: Formula = :constant(false),

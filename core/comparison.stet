@@ -1,6 +1,6 @@
 // Comparisons such as `age >= 18`, and the values that they're about.
 
-import ./number { Number, is_less }
+import ./number { Number, is_less, sample_numbers }
 
 pub type Value = number(Number) | text(Text) | null
 
@@ -30,4 +30,36 @@ pub fn Comparison.holds(self, value: Value) -> Bool {
 
 fn is_below(a: Value, b: Value) -> Bool {
   a is :number(first) and b is :number(second) and is_less(first, second)
+}
+
+pub table is_same_kind(a: Value, b: Value) -> Bool {
+  :number(_) | :number(_) => true
+  :text(_)   | :text(_)   => true
+  :null      | :null      => true
+  _          | _          => false
+}
+
+// Returns values that a subject can hold if it's compared with these constants. They compare with
+// the constants in every way that such a value can.
+pub fn sample_values(constants: [Value]) -> Set<Value> {
+  var samples = Set.of(constants)
+  numbers = constants.filter_map(each => if each is :number(number) { number } else { none })
+  if not numbers.is_empty() {
+    samples.extend(sample_numbers(numbers).map(number => Value.number(number)))
+  }
+
+  if numbers.is_empty() or constants.any(each => each is :text(_)) {
+    samples.add(:text(unmentioned_text(constants)))
+  }
+
+  samples
+}
+
+fn unmentioned_text(constants: [Value]) -> Text {
+  var longest: Size = 0
+  for constant in constants {
+    if constant is :text(text) { longest = max(longest, text.size) }
+  }
+
+  "x".repeat(longest + 1)
 }

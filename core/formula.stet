@@ -7,6 +7,7 @@ import ../search/ordering { Attempt, Group }
 import ./diagram { Cases, Diagram, all_cases, no_cases }
 import ./order { Order }
 import ./rule { Form, Rule, find_rule, required_by, restore_order, restoring_keeps_claims }
+import ./subjects { can_occur, possible_cases }
 import ./terms { Literal, Term, covers, is_shorter, literal_count, matches, value_in }
 import ./tighten { Goal }
 
@@ -71,7 +72,8 @@ fn simplify_in_order(
   var diagram = Diagram.new(variables.size), budget = Budget.new(attempt.steps)
   true_cases = cases_of(edit diagram, formula, names, edit budget)
   ignored = cases_of(edit diagram, dont_care, names, edit budget)
-  relevant = budget.difference(edit diagram, all_cases, ignored)
+  possible = possible_cases(edit diagram, variables, order, edit budget)
+  relevant = budget.difference(edit diagram, possible, ignored)
   wanted = budget.intersection(edit diagram, relevant, true_cases)
   unwanted = budget.difference(edit diagram, relevant, true_cases)
   goal = Goal { wanted, unwanted }
@@ -326,6 +328,7 @@ pub spec fn required(
   variables: [Text],
   case: [Bool],
 ) -> Bool? {
+  if not can_occur(variables, case) { return none }
   if is_true(dont_care, variables, case) { none } else { is_true(formula, variables, case) }
 }
 

@@ -31,6 +31,23 @@ fn is_nearer_zero(a: Number, b: Number) -> Bool {
   if a.whole != b.whole { a.whole.less(b.whole) } else { a.fraction.less(b.fraction) }
 }
 
+// Returns numbers that compare with these constants in every way that a number can. They're the
+// constants, and a number just past each one. Zero and a number just below it fill the last gaps.
+pub fn sample_numbers(constants: [Number]) -> List<Number> {
+  places = constants.map(constant => constant.fraction.size).max() else 0
+  zero = Number { is_negative: false, whole: [], fraction: [] }
+  below_zero = Number { ..just_past(zero, places), is_negative: true }
+  constants + constants.map(constant => just_past(constant, places)) + [zero, below_zero]
+}
+
+// Moves a number away from zero, by too little to reach another that has at most this many places.
+fn just_past(number: Number, places: Size) -> Number {
+  var fraction = copy number.fraction
+  fraction.grow_to(places, '0')
+  fraction.push('1')
+  Number { ..number, fraction }
+}
+
 // The claims above are written in terms of these definitions.
 
 spec fn is_fraction(digits: [u8]) -> Bool {

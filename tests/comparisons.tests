@@ -1,0 +1,71 @@
+// Examples of formulas and tables with comparisons.
+
+import shortrule { Form, parse_formula, simplify_formula }
+
+fn simplified(formula: Str, form: Form = :or_of_ands, effort: Size? = none) -> Text {
+  simplify_formula(parse_formula(formula), form: form, effort: effort).text()
+}
+
+test "comparisons of one subject simplify each other, also in backticks" {
+  rule = simplify_formula(
+    parse_formula(
+      each(
+        "age >= 18 and age>=65 or age < 18 and age >= 65"
+          + " or age >= 18 and member or age < 18 and member",
+        "`age >= 18` and `age >= 65` or `age < 18` and `age >= 65`"
+          + " or `age >= 18` and `member` or `age < 18` and `member`",
+      )
+    )
+  )
+
+  expect rule.text() == "age >= 65 or member" and rule.is_shortest
+  expect rule.variables == ["age >= 18", "age >= 65", "age < 18", "member"]
+  expect rule.irrelevant() == ["age >= 18", "age < 18"]
+}
+
+test "a subject holds one text, which may be one that's never mentioned" {
+  expect simplified(
+    `plan == "free" and not plan == "pro" and trial or plan == "pro" and not plan == "free"`
+  ) == `plan == "pro" or (plan == "free" and trial)`
+  expect simplified(`plan == "pro" and plan == "Pro"`) == "false"
+  kept = each(`plan != "free" and plan != "pro"`, `s != "" and s != "x" and s != "xx"`)
+  expect simplified(kept) == kept
+}
+
+test "numbers are compared by their values" {
+  expect simplified("n >= 3 and n <= 3.0 and n != 3", each(Form.all)) == "false"
+  expect simplified("n >= 3 and n <= 3.0 and n != 3", effort: 0) == "false"
+  expect simplified("t < -5 or t < -4.5") == "t < -4.5"
+}
+
+test "there's a number between any two" {
+  kept = each(
+    "n > 3 and n < 4",
+    "n > 0.1 and n < 0.10000000000000000001",
+    "n > -0.01 and n < 0",
+    "n > -10 and n < -9.99",
+  )
+
+  expect simplified(kept) == kept
+}
+
+test "a subject only holds the kinds of value that it's compared with" {
+  expect simplified("age < 18 or age >= 18") == "true"
+  expect simplified("(age < 18 or age >= 18) and (age != null or vip)") == "age != null"
+  expect simplified("age != null") == "age != null"
+}
+
+test "a comparison that's only in `dont_care` adds to what its subject can hold" {
+  rule = simplify_formula(parse_formula("n < 1 or n >= 1"), parse_formula("n == null and a"))
+  expect rule.text() == "not (n == null)"
+}
+
+test "different subjects are unrelated, and so is a subject's name alone" {
+  kept = each("a < 1 and A > 2", "age and age == null", "not age and age == 1")
+  expect simplified(kept) == kept
+}
+
+test "two spellings of a comparison are two variables with one answer" {
+  rule = simplify_formula(parse_formula("`n>1` and not n > 1"))
+  expect rule.variables == ["n>1", "n > 1"] and rule.text() == "false"
+}
