@@ -80,8 +80,9 @@ pub fn simplify_formula(
 }
 
 // Returns a short rule that gives what the table does in every case that matters. It refuses a
-// table that gives a case as both true and false, leaves one out or has the wrong shape. With no
-// `effort`, it allows 1,000 steps for each cell that isn't a dash, and at least `default_effort`.
+// table that gives a possible case as both true and false, leaves one out or has the wrong shape.
+// With no `effort`, it allows 1,000 steps for each cell that isn't a dash, and at least
+// `default_effort`.
 pub fn simplify_table(source: Table, form: Form = :or_of_ands, effort: Size? = none) -> Rule
     fails TableError {
   claim succeeds == tables.is_acceptable(source)

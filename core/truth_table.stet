@@ -5,9 +5,10 @@ part proofs/truth_table
 import ../search/budget { Budget, OutOfSteps }
 import ../search/ordering { Attempt, Group }
 import ../syntax/names { spelled, spelled_as_operand }
-import ./diagram { Cases, Diagram, all_cases, no_cases }
+import ./diagram { Cases, Diagram, no_cases }
 import ./order { Order }
 import ./rule { Form, Rule, find_rule, required_by, restore_order, restoring_keeps_claims }
+import ./subjects { can_occur, possible_cases }
 import ./terms { Literal, Term, covers, literal_count, matches, value_in }
 import ./tighten { Goal, is_possible }
 
@@ -115,17 +116,18 @@ fn goal_of(edit diagram: Diagram, source: Table, order: Order, edit budget: Budg
     }
   }
 
-  var wanted = cases_given_as(edit diagram, source.rows, :yes, order, edit budget)
-  var unwanted = cases_given_as(edit diagram, source.rows, :no, order, edit budget)
+  possible = possible_cases(edit diagram, source.variables, order, edit budget)
+  var wanted = cases_given_as(edit diagram, source.rows, :yes, possible, order, edit budget)
+  var unwanted = cases_given_as(edit diagram, source.rows, :no, possible, order, edit budget)
   both = budget.intersection(edit diagram, wanted, unwanted)
   if both != no_cases {
     fail TableError.contradiction(contradiction_at(source, first_case(edit diagram, both, order)))
   }
 
-  ignored = cases_given_as(edit diagram, source.rows, :dont_care, order, edit budget)
+  ignored = cases_given_as(edit diagram, source.rows, :dont_care, possible, order, edit budget)
   decided = budget.union(edit diagram, wanted, unwanted)
   listed = budget.union(edit diagram, decided, ignored)
-  unlisted = budget.difference(edit diagram, all_cases, listed)
+  unlisted = budget.difference(edit diagram, possible, listed)
   match source.otherwise {
     some(:yes) => wanted = budget.union(edit diagram, wanted, unlisted)
     some(:no) => unwanted = budget.union(edit diagram, unwanted, unlisted)
@@ -201,18 +203,22 @@ fn check_shape(source: Table) fails TableError {
   }
 }
 
+// Returns the possible cases that a row gives this outcome.
 fn cases_given_as(
   edit diagram: Diagram,
   rows: [Row],
   outcome: Outcome,
+  possible: Cases,
   order: Order,
   edit budget: Budget,
 ) -> Cases {
   proved require every row in rows { row.cells.size == order.variables.size }
+  require possible < diagram.nodes.size
   claim diagram.extends(old diagram)
   claim if succeeds {
     diagram.knows(result) and every case: [Bool] {
-      diagram.has(result, case) == is_given(rows, order.by_variable(case), outcome)
+      diagram.has(result, case)
+        == (diagram.has(possible, case) and is_given(rows, order.by_variable(case), outcome))
     }
   }
 
@@ -220,7 +226,8 @@ fn cases_given_as(
   for row in rows {
     if row.outcome != outcome { continue }
     matched = diagram.of_term(term_of(row.cells, order))
-    set = budget.union(edit diagram, set, matched)
+    listed = budget.intersection(edit diagram, matched, possible)
+    set = budget.union(edit diagram, set, listed)
   }
 
   set
@@ -294,6 +301,7 @@ fn first_row(rows: [Row], case: [Bool], outcome: Outcome) -> Size {
 
 // The answer that a case has to get, or none if it doesn't matter.
 pub spec fn required(source: Table, case: [Bool]) -> Bool? {
+  if not can_occur(source.variables, case) { return none }
   if is_given(source.rows, case, :yes) { return true }
   if is_given(source.rows, case, :no) { return false }
   if is_given(source.rows, case, :dont_care) { return none }
@@ -309,6 +317,7 @@ pub spec fn is_acceptable(source: Table) -> Bool {
 }
 
 spec fn is_settled(source: Table, case: [Bool]) -> Bool {
+  if not can_occur(source.variables, case) { return true }
   not (is_given(source.rows, case, :yes) and is_given(source.rows, case, :no))
     and (source.otherwise is not none or any row in source.rows { lists(row.cells, case) })
 }
@@ -361,7 +370,9 @@ spec fn is_well_formed(source: Table) -> Bool {
 }
 
 spec fn is_case_of(source: Table, case: Case) -> Bool {
-  case.variables == source.variables and case.values.size == source.variables.size
+  case.variables == source.variables
+    and case.values.size == source.variables.size
+    and can_occur(source.variables, case.values)
 }
 
 spec fn is_given(rows: [Row], case: [Bool], outcome: Outcome) -> Bool {

@@ -1,6 +1,6 @@
 // Examples of formulas and tables with comparisons.
 
-import shortrule { Form, parse_formula, simplify_formula }
+import shortrule { Form, parse_formula, parse_table, simplify_formula, simplify_table }
 
 fn simplified(formula: Str, form: Form = :or_of_ands, effort: Size? = none) -> Text {
   simplify_formula(parse_formula(formula), form: form, effort: effort).text()
@@ -68,4 +68,43 @@ test "different subjects are unrelated, and so is a subject's name alone" {
 test "two spellings of a comparison are two variables with one answer" {
   rule = simplify_formula(parse_formula("`n>1` and not n > 1"))
   expect rule.variables == ["n>1", "n > 1"] and rule.text() == "false"
+}
+
+// Returns a table's rule, or the reason that it's refused.
+fn outcome_of(lines: [Text], form: Form = :or_of_ands) -> Text {
+  source = parse_table(lines.join("\n"))
+  rule = simplify_table(source, form) catch e { return e.text() }
+  rule.text()
+}
+
+test "rows may disagree about an impossible case" {
+  lines: List<Text> = [
+    "age < 18  age >= 65  member | discount",
+    "1 - - | 0",
+    "- 1 - | 1",
+    "0 0 1 | 1",
+    "0 0 0 | 0",
+  ]
+
+  expect outcome_of(lines) == "age >= 65 or (not (age < 18) and member)"
+  expect outcome_of(lines, :and_of_ors) == "not (age < 18) and (age >= 65 or member)"
+}
+
+const ages = "age >= 18  age >= 65 | r"
+
+test "a table needn't list an impossible case, and `else` doesn't reach it" {
+  expect outcome_of([ages, "0 0 | 0", "1 1 | 1", "1 0 | 0"]) == "age >= 65"
+  expect outcome_of([ages, "1 1 | 1", "else | 0"]) == "age >= 65"
+  expect outcome_of([ages, "- 0 | 0", "1 1 | 0", "else | 1"]) == "false"
+}
+
+test "a refusal shows the first bad case that's possible" {
+  expect outcome_of([ages, "0 0 | 0", "1 1 | 1"])
+    == "the table doesn't say what the case [(age >= 18)=1 (age >= 65)=0] gives"
+  expect outcome_of([ages, "- 1 | 1", "- - | 0"])
+    == "the case [(age >= 18)=1 (age >= 65)=1] is true in row 1 and false in row 2"
+}
+
+test "a heading can't have one comparison twice" {
+  expect outcome_of(["n>1  n > 1 | r", "else | 0"]) == "two columns are named n > 1"
 }
