@@ -1,0 +1,231 @@
+// Compares rules over drawn comparisons with a slow reading of README.md, which tries every value
+// on a grid that's finer than the constants, and shares nothing with the package.
+
+import random { Rng }
+import shortrule { Cell, Form, Formula, Literal, Outcome, Row, Rule, Table }
+
+type Held = tenths(Int) | text(Text) | null
+
+// A plain variable has no constant.
+data Column { name: Text, subject: Text, operator: Text = "", constant: Held? = none }
+
+const subjects: List<Text> = ["x", "y"]
+const operators: List<Text> = ["==", "!=", "<", "<=", ">", ">="]
+const texts: List<Text> = ["", "x", "X", "1"]
+
+fn pick<T: Copy>(edit rng: Rng, choices: [T]) -> T { choices[rng.below(choices.size)] }
+
+fn written(value: Held) -> Text {
+  match value {
+    :tenths(n) => "{if n < 0 { "-" } else { "" }}{n.abs() / 10}.{n.abs() % 10}"
+    :text(text) => "\"{text}\""
+    :null => "null"
+  }
+}
+
+fn random_column(edit rng: Rng) -> Column {
+  subject = pick(edit rng, ["x", "x", "y"])
+  constant: Held = match rng.below(8) {
+    0 => return Column { name: subject, subject }
+    1 => :null
+    2 | 3 => :text(pick(edit rng, texts))
+    else => :tenths(5 * rng.below(5) - 10)
+  }
+
+  operator = operators[rng.below(if constant is :tenths(_) { 6 } else { 2 })]
+  gap = pick(edit rng, [" ", " ", ""])
+  Column { name: "{subject}{gap}{operator} {written(constant)}", subject, operator, constant }
+}
+
+fn random_columns(edit rng: Rng) -> List<Column> {
+  var columns = List<Column>()
+  for _ in 0..1 + rng.below(6) { columns.push_unique(random_column(edit rng)) }
+  columns
+}
+
+table kind_of(value: Held) -> Int {
+  :tenths(_) => 0
+  :text(_)   => 1
+  :null      => 2
+}
+
+fn compares(value: Held, operator: Str, constant: Held) -> Bool {
+  if value is :tenths(a) and constant is :tenths(b) and a != b {
+    return operator == "!=" or operator.starts_with(if a < b { "<" } else { ">" })
+  }
+
+  if value == constant { operator is "==" | "<=" | ">=" } else { operator == "!=" }
+}
+
+const grid: List<Held> = List.filled_by(25, n => Held.tenths(n - 12))
+  + texts.map(text => Held.text(text))
+  + [:text("other"), :null]
+
+fn values_of(subject: Str, columns: [Column]) -> List<Held> {
+  constants = columns.filter(column => column.subject == subject).filter_map(own => own.constant)
+  if constants.all(constant => constant == :null) { return grid }
+  grid.filter(value => constants.any(constant => kind_of(constant) == kind_of(value)))
+}
+
+// Both lists have an item for each of `subjects`.
+fn case_for(columns: [Column], values: [Held], plain: [Bool]) -> List<Bool> {
+  columns.map(column => {
+    at = subjects.find(column.subject) else panic("that isn't a subject")
+    constant = column.constant else return plain[at]
+    compares(values[at], column.operator, constant)
+  })
+}
+
+// Returns them in the order of a full table.
+fn possible_cases(columns: [Column]) -> List<List<Bool>> {
+  var cases = Set<List<Bool>>()
+  ys = values_of("y", columns)
+  for x in values_of("x", columns) {
+    for y in ys {
+      for bits in 0..4 {
+        cases.add(case_for(columns, [x, y], [bits < 2, bits % 2 == 0]))
+      }
+    }
+  }
+
+  cases.keys().sorted()
+}
+
+// A case that matters, and the answer that it has to get.
+type Required = (List<Bool>, Bool)
+
+fn agrees(form: Form, terms: [List<Literal>], required: [Required]) -> Bool {
+  deciding = form == :or_of_ands
+  required.all(((case, answer)) => {
+    is_decided =
+      terms.any(term => term.all(each => (case[each.variable] == each.value) == deciding))
+    is_decided == (answer == deciding)
+  })
+}
+
+fn expect_right_and_tight(rule: Rule, required: [Required]) {
+  expect agrees(rule.form, rule.terms, required)
+  for at, term in rule.terms {
+    others = rule.terms[..at] + rule.terms[at + 1..]
+    expect not agrees(rule.form, others, required)
+    for dropped in 0..term.size {
+      expect not agrees(rule.form, others + [term[..dropped] + term[dropped + 1..]], required)
+    }
+  }
+}
+
+fn random_formula(edit rng: Rng, names: [Text], depth: Size) -> Formula {
+  decreases depth
+
+  if depth == 0 { return :variable(pick(edit rng, names)) }
+  left = random_formula(edit rng, names, depth - 1)
+  right = random_formula(edit rng, names, rng.below(depth))
+  match rng.below(4) {
+    0 => :all_of([left, right])
+    1 => :any_of([left, right])
+    2 => :same(left, right)
+    else => :negation(left)
+  }
+}
+
+fn evaluate(formula: Formula, names: [Text], case: [Bool]) -> Bool {
+  match formula {
+    :constant(value) => value
+    :variable(name) => case[names.find(name) else panic("that isn't a name")]
+    :negation(inner) => not evaluate(inner, names, case)
+    :all_of(parts) => parts.all(part => evaluate(part, names, case))
+    :any_of(parts) => parts.any(part => evaluate(part, names, case))
+    :same(left, right) => evaluate(left, names, case) == evaluate(right, names, case)
+  }
+}
+
+// Returns a formula that means the same, and has all of these names in this order.
+fn with_names(formula: Formula, names: [Text]) -> Formula {
+  :all_of([:any_of(names.map(name => Formula.variable(name)) + [:constant(true)]), formula])
+}
+
+test "a formula's rule is right for all values, and keeps nothing for an impossible case" (
+  seed: u32,
+  form: Form,
+) {
+  var rng = random.new(seed)
+  columns = random_columns(edit rng)
+  names = columns.map(column => column.name)
+  formula = with_names(random_formula(edit rng, names, 4), names)
+  dont_care = pick(edit rng, [random_formula(edit rng, names, 2), :constant(false)])
+  required = possible_cases(columns)
+    .filter(case => not evaluate(dont_care, names, case))
+    .map(case => (copy case, evaluate(formula, names, case)))
+  for effort in [0, rng.below(10_000), shortrule.default_effort] {
+    expect_right_and_tight(shortrule.simplify_formula(formula, dont_care, form, effort), required)
+  }
+}
+
+fn row_for(case: [Bool], answer: Bool) -> Row {
+  cells = case.map(value => if value { Cell.yes } else { Cell.no })
+  Row { cells, outcome: if answer { :yes } else { :no } }
+}
+
+test "a table has to list every possible case, and no other" (seed: u32, form: Form) {
+  var rng = random.new(seed)
+  columns = random_columns(edit rng)
+  variables = columns.map(column => column.name)
+  required = possible_cases(columns).map(case => (copy case, rng.below(2) == 0))
+  rows = required.map(((case, answer)) => row_for(case, answer))
+  expect_right_and_tight(shortrule.simplify_table(Table { variables, rows }, form), required)
+  for at, (case, _) in required {
+    expect refused_case(Table { variables, rows: rows[..at] + rows[at + 1..] }) == case
+  }
+}
+
+fn refused_case(source: Table) -> List<Bool>? {
+  _ = shortrule.simplify_table(source) catch problem {
+    return match problem {
+      :contradiction(found) => found.case.values
+      :missing_case(case) => case.values
+      else => panic("the table is well formed")
+    }
+  }
+
+  none
+}
+
+fn outcomes_for(rows: [Row], case: [Bool]) -> List<Outcome> {
+  listing = rows.filter(row => {
+    every at, cell in row.cells { cell == :either or (cell == :yes) == case[at] }
+  })
+
+  listing.map(row => row.outcome)
+}
+
+test "a table is refused for its first bad case that's possible, or else obeyed" (
+  seed: u32,
+  form: Form,
+  otherwise: Outcome?,
+) {
+  var rng = random.new(seed)
+  columns = random_columns(edit rng)
+  rows = List.filled_by(rng.below(7), _ => Row {
+    cells: columns.map(_ => pick(edit rng, [Cell.no, Cell.yes, Cell.either, Cell.either])),
+    outcome: pick(edit rng, Outcome.all),
+  })
+
+  source = Table { variables: columns.map(column => column.name), rows, otherwise }
+  var both = List<List<Bool>>(), unlisted = List<List<Bool>>(), required = List<Required>()
+  for case in possible_cases(columns) {
+    var given = outcomes_for(rows, case)
+    if given.is_empty() and otherwise is some(outcome) { given.push(outcome) }
+    if given.is_empty() { unlisted.push(case) }
+    if given.has(:yes) and given.has(:no) { both.push(case) }
+    if given.has(:yes) or given.has(:no) { required.push((case, given.has(:yes))) }
+  }
+
+  if (both + unlisted).first() is some(bad) {
+    expect refused_case(source) == bad
+    return
+  }
+
+  for effort in [0, shortrule.default_effort] {
+    expect_right_and_tight(shortrule.simplify_table(source, form, effort), required)
+  }
+}
