@@ -7,7 +7,7 @@ import ../search/ordering { Attempt, Group }
 import ./diagram { Cases, Diagram, all_cases, no_cases }
 import ./order { Order }
 import ./rule { Form, Rule, find_rule, required_by, restore_order, restoring_keeps_claims }
-import ./subjects { can_occur, possible_cases }
+import ./subjects { can_occur, possible_cases, variables_by_subject }
 import ./terms { Literal, Term, covers, is_shorter, literal_count, matches, value_in }
 import ./tighten { Goal }
 
@@ -45,7 +45,8 @@ pub fn simplify(formula: Formula, dont_care: Formula, form: Form, effort: Size) 
     rule = simplify_in_order(
       formula, dont_care, variables, attempt, form, effort,
     ) catch OutOfSteps(_) {
-      attempt = attempt.next(groups_of(formula, dont_care, variables))
+      attempt =
+        attempt.next(groups_of(formula, dont_care, variables), variables_by_subject(variables))
       continue
     }
 

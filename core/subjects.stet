@@ -21,6 +21,10 @@ pub fn subjects_of(variables: [Text]) -> Map<Text, List<Compared>> {
   subjects
 }
 
+pub fn variables_by_subject(variables: [Text]) -> List<List<Size>> {
+  subjects_of(variables).map((_, own) => own.map(each => each.variable))
+}
+
 // Returns the cases that some values of the subjects give. With no comparisons, that's all of them.
 pub fn possible_cases(
   edit diagram: Diagram,

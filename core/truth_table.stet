@@ -8,7 +8,7 @@ import ../syntax/names { spelled, spelled_as_operand }
 import ./diagram { Cases, Diagram, no_cases }
 import ./order { Order }
 import ./rule { Form, Rule, find_rule, required_by, restore_order, restoring_keeps_claims }
-import ./subjects { can_occur, possible_cases }
+import ./subjects { can_occur, possible_cases, variables_by_subject }
 import ./terms { Literal, Term, covers, literal_count, matches, value_in }
 import ./tighten { Goal, is_possible }
 
@@ -73,7 +73,7 @@ pub fn simplify(source: Table, form: Form, effort: Size) -> Rule fails TableErro
   var attempt = Attempt.first(source.variables.size, filled_cell_count(source))
   loop {
     rule = simplify_in_order(source, attempt, form, effort) catch OutOfSteps(_) {
-      attempt = attempt.next(groups_of(source))
+      attempt = attempt.next(groups_of(source), variables_by_subject(source.variables))
       continue
     }
 

@@ -1,6 +1,6 @@
 // Chooses the order of a diagram's variables. A diagram is only small if variables that belong
 // together are near each other, and any guess at which those are can be wrong. So the given order
-// and a guessed one take turns, with more steps each time, until one of them builds the diagram.
+// and guessed ones take turns, with more steps each time, until one of them builds the diagram.
 
 import ../core/order { Order }
 import ./budget { steps_per_lookup }
@@ -8,24 +8,35 @@ import ./budget { steps_per_lookup }
 // A row, or a part of a formula, which uses `size` variables and so draws its members together.
 pub data Group { size: Size, members: List<Size> }
 
+// The first guess keeps each subject's comparisons together, and the second lets them go apart.
+pub type Turn = given | guess_by_subject | guess
+
 // A try at building a diagram, which may take this many steps.
-pub data Attempt { order: Order, steps: Size, is_guess: Bool }
+pub data Attempt { order: Order, steps: Size, turn: Turn }
 
 // It has enough steps for a diagram that's about as large as its input.
 pub fn Attempt.first(variable_count: Size, input_size: Size) -> Attempt {
   steps = 16 * steps_per_lookup * (input_size + 1)
-  Attempt { order: Order.given(variable_count), steps, is_guess: false }
+  Attempt { order: Order.given(variable_count), steps, turn: :given }
 }
 
-// Returns what to try if this attempt runs out of steps.
-pub fn Attempt.next(self, groups: [Group]) -> Attempt {
+// Returns what to try if this attempt runs out of steps. `subjects` has each one's variables.
+pub fn Attempt.next(self, groups: [Group], subjects: [List<Size>]) -> Attempt {
   claim result.order.variables.size == @order.variables.size
 
   variable_count = @order.variables.size
-  if @is_guess {
-    Attempt { order: Order.given(variable_count), steps: 4 * @steps, is_guess: false }
+  if @turn == :guess {
+    Attempt { order: Order.given(variable_count), steps: 4 * @steps, turn: :given }
+  } else if @turn == :given and subjects.any(members => members.size > 1) {
+    // A group of size 0 is joined ahead of all the others.
+    closest = subjects.map(members => Group { size: 0, members })
+    Attempt {
+      order: gather(variable_count, closest + groups),
+      steps: @steps,
+      turn: :guess_by_subject,
+    }
   } else {
-    Attempt { order: gather(variable_count, groups), steps: @steps, is_guess: true }
+    Attempt { order: gather(variable_count, groups), steps: @steps, turn: :guess }
   }
 }
 

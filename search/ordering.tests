@@ -28,9 +28,19 @@ test "a pair ends up side by side, whatever much larger groups there are" (
 test "a guess gets as many steps as the given order did, which then gets more" {
   groups = groups_of([[0, 2]])
   first = Attempt.first(3, 2)
-  second = first.next(groups)
-  third = second.next(groups)
+  second = first.next(groups, [])
+  third = second.next(groups, [])
   expect first.order.variables == [0, 1, 2]
   expect second.order.variables == [0, 2, 1] and second.steps == first.steps
   expect third.order == first.order and third.steps > first.steps
+}
+
+test "a subject's comparisons are kept together in one guess, and not in the next" {
+  groups = groups_of([[0, 2]])
+  subjects: List<List<Size>> = [[0, 3]]
+  second = Attempt.first(4, 2).next(groups, subjects)
+  third = second.next(groups, subjects)
+  expect second.order.variables == [0, 3, 2, 1]
+  expect third.order.variables == [0, 2, 1, 3] and third.steps == second.steps
+  expect third.next(groups, subjects).turn == :given
 }

@@ -1,0 +1,28 @@
+// Inputs with many comparisons and small rules. Such a test fails by running out of time.
+
+import shortrule { parse_formula, simplify_formula }
+
+fn any_of(count: Size, term: fn(Size) -> Text) -> Text { List.filled_by(count, term).join(" or ") }
+
+fn simplified(formula: Str) -> Text { simplify_formula(parse_formula(formula)).text() }
+
+test "a hundred bands join into one" {
+  expect simplified(any_of(100, n => "x >= {n} and x < {n + 1}")) == "x >= 0 and x < 100"
+}
+
+test "two hundred codes exclude each other" {
+  expect simplified(
+    any_of(200, n => "code == \"c{n + 1}\" and not code == \"c{(n + 1) % 200 + 1}\"")
+  ) == any_of(200, n => "code == \"c{n + 1}\"")
+}
+
+fn all_above(limit: Int) -> Text { List.filled_by(30, n => "a{n} > {limit}").join(" and ") }
+
+test "many subjects are quick when their comparisons are written far apart" {
+  expect simplified(any_of(3, limit => all_above(limit))) == all_above(0)
+}
+
+test "a few subjects are quick when their comparisons belong far apart" {
+  text = any_of(40, n => "x == {n} and a{n}") + " or " + any_of(40, n => "y == {n} and a{n}")
+  expect simplify_formula(parse_formula(text)).terms.map(term => term.size) == List.filled(80, 2)
+}
