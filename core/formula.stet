@@ -4,7 +4,7 @@ part proofs/formula
 
 import ../search/budget { Budget, OutOfSteps }
 import ../search/ordering { Attempt, Group }
-import ./diagram { Cases, Diagram, all_cases, no_cases }
+import ./diagram { Cases, Diagram, no_cases }
 import ./order { Order }
 import ./rule { Form, Rule, find_rule, required_by, restore_order, restoring_keeps_claims }
 import ./subjects { can_occur, possible_cases, variables_by_subject }
@@ -71,9 +71,9 @@ fn simplify_in_order(
   order = attempt.order
   names = order.variables.map(variable => variables[variable])
   var diagram = Diagram.new(variables.size), budget = Budget.new(attempt.steps)
-  true_cases = cases_of(edit diagram, formula, names, edit budget)
-  ignored = cases_of(edit diagram, dont_care, names, edit budget)
   possible = possible_cases(edit diagram, variables, order, edit budget)
+  true_cases = cases_of(edit diagram, formula, names, possible, edit budget)
+  ignored = cases_of(edit diagram, dont_care, names, possible, edit budget)
   relevant = budget.difference(edit diagram, possible, ignored)
   wanted = budget.intersection(edit diagram, relevant, true_cases)
   unwanted = budget.difference(edit diagram, relevant, true_cases)
@@ -256,41 +256,47 @@ fn position(variables: [Text], name: Text) -> Size {
   variables.find(name) else panic("every name was collected")
 }
 
-// Returns the cases in which a formula is true.
+// Returns the possible cases in which a formula is true. Leaving the others out at every step keeps
+// the sets small, since n comparisons of one subject have 2^n cases and few of them are possible.
 fn cases_of(
   edit diagram: Diagram,
   formula: Formula,
   variables: [Text],
+  possible: Cases,
   edit budget: Budget,
 ) -> Cases {
+  require possible < diagram.nodes.size
   claim diagram.extends(old diagram)
   claim if succeeds {
     diagram.knows(result) and every case: [Bool] {
-      diagram.has(result, case) == is_true(formula, variables, case)
+      diagram.has(result, case)
+        == (diagram.has(possible, case) and is_true(formula, variables, case))
     }
   }
 
   match formula {
-    :constant(value) => if value { all_cases } else { no_cases }
+    :constant(value) => if value { possible } else { no_cases }
     :variable(name) => {
-      diagram.of_literal(Literal { variable: position(variables, name), value: true })
+      single = diagram.of_literal(Literal { variable: position(variables, name), value: true })
+      budget.intersection(edit diagram, single, possible)
     }
     :negation(inner) => {
-      opposite = cases_of(edit diagram, inner, variables, edit budget)
-      budget.difference(edit diagram, all_cases, opposite)
+      opposite = cases_of(edit diagram, inner, variables, possible, edit budget)
+      budget.difference(edit diagram, possible, opposite)
     }
 
     // Later parts tend to have later variables, so going backward rebuilds fewer nodes.
     :all_of(parts) => {
-      var set = all_cases
+      var set = possible
       for at, part in reverse parts {
         invariant diagram.extends(old diagram) and diagram.knows(set)
         invariant every case: [Bool] {
           diagram.has(set, case)
-            == every done in at..parts.size { is_true(parts[done], variables, case) }
+            == (diagram.has(possible, case)
+              and every done in at..parts.size { is_true(parts[done], variables, case) })
         }
 
-        next = cases_of(edit diagram, part, variables, edit budget)
+        next = cases_of(edit diagram, part, variables, possible, edit budget)
         set = budget.intersection(edit diagram, next, set)
       }
 
@@ -302,19 +308,20 @@ fn cases_of(
         invariant diagram.extends(old diagram) and diagram.knows(set)
         invariant every case: [Bool] {
           diagram.has(set, case)
-            == any done in at..parts.size { is_true(parts[done], variables, case) }
+            == (diagram.has(possible, case)
+              and any done in at..parts.size { is_true(parts[done], variables, case) })
         }
 
-        next = cases_of(edit diagram, part, variables, edit budget)
+        next = cases_of(edit diagram, part, variables, possible, edit budget)
         set = budget.union(edit diagram, next, set)
       }
 
       set
     }
     :same(left, right) => {
-      left_true = cases_of(edit diagram, left, variables, edit budget)
-      right_true = cases_of(edit diagram, right, variables, edit budget)
-      right_false = budget.difference(edit diagram, all_cases, right_true)
+      left_true = cases_of(edit diagram, left, variables, possible, edit budget)
+      right_true = cases_of(edit diagram, right, variables, possible, edit budget)
+      right_false = budget.difference(edit diagram, possible, right_true)
       budget.choose(edit diagram, left_true, right_true, right_false)
     }
   }

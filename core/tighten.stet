@@ -174,7 +174,10 @@ fn drop_spare_terms(edit diagram: Diagram, goal: Goal, terms: [Term]) -> List<Te
   for at, term in reverse terms {
     invariant diagram.extends(before) and diagram.knows(covered)
     invariant last_first.reversed() == kept
-    invariant every case: [Bool] { diagram.has(covered, case) == covers(kept, case) }
+    invariant every case: [Bool] {
+      diagram.has(covered, case) == ((old diagram).has(goal.wanted, case) and covers(kept, case))
+    }
+
     invariant covers_wanted(old diagram, goal, terms[..at] + kept)
     invariant every k in 0..kept.size { is_needed(old diagram, goal, terms[..at] + kept, at + k) }
     invariant if is_shortest_first(terms) { is_shortest_first(terms[..at] + kept) }
@@ -184,7 +187,9 @@ fn drop_spare_terms(edit diagram: Diagram, goal: Goal, terms: [Term]) -> List<Te
 
     prove diagram.has(only_here, diagram.example(only_here))
     matched = diagram.of_term(term)
-    covered = diagram.union(covered, matched)
+
+    // The cases that don't matter are left out, since the terms can make a far larger set of those.
+    covered = diagram.choose(matched, goal.wanted, covered)
     last_first.push(term)
     spec kept = [term] + kept
   }

@@ -1,6 +1,7 @@
 // Inputs with many comparisons and small rules. Such a test fails by running out of time.
 
-import shortrule { parse_formula, simplify_formula }
+import random
+import shortrule { Cell, Row, Table, parse_formula, simplify_formula, simplify_table }
 
 fn any_of(count: Size, term: fn(Size) -> Text) -> Text { List.filled_by(count, term).join(" or ") }
 
@@ -25,4 +26,21 @@ test "many subjects are quick when their comparisons are written far apart" {
 test "a few subjects are quick when their comparisons belong far apart" {
   text = any_of(40, n => "x == {n} and a{n}") + " or " + any_of(40, n => "y == {n} and a{n}")
   expect simplify_formula(parse_formula(text)).terms.map(term => term.size) == List.filled(80, 2)
+}
+
+test "a web of roles and resources is quick, since a case has just one of each" {
+  var rng = random.new(1)
+  grants = List.filled_by(120, n => "role == {n / 4} and resource == {rng.below(30)}")
+  expect simplify_formula(parse_formula(grants.join(" or "))).terms.size == Set.of(grants).size
+}
+
+test "a table with all of its roles before its resources is quick with comparisons too" {
+  variables = List.filled_by(100, n => "{if n < 50 { "role" } else { "resource" }} == {n % 50}")
+  rows = List.filled_by(50, n => {
+    cells = List.filled_by(100, at => if at % 50 == n { Cell.yes } else { Cell.either })
+    Row { cells, outcome: :yes }
+  })
+
+  expect simplify_table(Table { variables, rows, otherwise: :no }).text()
+    == any_of(50, n => "(role == {n} and resource == {n})")
 }
