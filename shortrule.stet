@@ -4,12 +4,16 @@
 pub module
 
 import scan
+import ./core/asking
+import ./core/comparison
 import ./core/formula as formulas
+import ./core/number
 import ./core/rule as rules
 import ./core/terms
 import ./core/truth_table as tables
 import ./syntax/formula_text
 import ./syntax/table_text
+import ./syntax/value_text
 
 pub type Formula = formulas.Formula
 pub type Form = rules.Form
@@ -24,6 +28,10 @@ pub type Outcome = tables.Outcome
 pub type TableError = tables.TableError
 pub type Contradiction = tables.Contradiction
 pub type Case = tables.Case
+
+pub type Number = number.Number
+pub type Value = comparison.Value
+pub type ValueError = asking.ValueError
 
 // An effort is how many steps each stage of the search for a shorter rule may take. With any
 // effort, even 0, a rule is right and has nothing to spare. A call that gives none gets at least
@@ -44,6 +52,9 @@ pub fn parse_formula(text: Str) -> Formula fails ParseError { formula_text.parse
 // Reads a table with a heading such as "a b | result" and rows such as "1 - | 0", which may end
 // with one such as "else | -".
 pub fn parse_table(text: Str) -> Table fails ParseError { table_text.parse(text) }
+
+// Reads a number such as "-4.5", of any length, for `Rule.holds_for`.
+pub fn parse_number(text: Str) -> Number fails ParseError { value_text.parse_number(text) }
 
 // Returns a short rule that equals `formula` in every possible case in which `dont_care` is false.
 // Its variables are those of both formulas, in the order of their first appearance. With no

@@ -4,6 +4,8 @@ part proofs/reorder, proofs/rule
 
 import ../search/propose { no_cover_is_shorter, propose }
 import ../syntax/formula_text
+import ./asking { ValueError, case_for, first_problem, is_case_for }
+import ./comparison { Value }
 import ./diagram { Diagram }
 import ./order { Order }
 import ./terms {
@@ -48,9 +50,48 @@ pub fn Rule.holds(self, case: [Bool]) -> Bool {
   }
 }
 
+// Returns the rule's answer, given `values` for its subjects and `answers` for its plain variables.
+// Those that its terms don't use may be left out, and other names are ignored. It fails for the
+// first one that's missing, or that has a value which it can't hold.
+pub fn Rule.holds_for(
+  self,
+  values: Map<Text, Value> = Map(),
+  answers: Map<Text, Bool> = Map(),
+) -> Bool fails ValueError {
+  spec is_used = range_list(0, @variables.size).map(variable => mentions(@terms, variable))
+
+  claim succeeds == (first_problem(@variables, is_used, values, answers) is none)
+  claim if fails problem {
+    first_problem(@variables, is_used, values, answers) == problem
+  }
+
+  claim if succeeds {
+    every case: [Bool] {
+      if is_case_for(@variables, values, answers, case) { result == answer(@form, @terms, case) }
+    }
+  }
+
+  @holds(case_for(@variables, @used_variables(), values, answers))
+}
+
 // Returns the names of the variables that the rule doesn't use, in order.
 pub fn Rule.irrelevant(self) -> List<Text> {
   claim result == unused(@terms, @variables.size).map(variable => @variables[variable])
+
+  is_used = @used_variables()
+  var names = List<Text>()
+  for variable, name in @variables {
+    invariant names == unused(@terms, variable).map(each => @variables[each])
+
+    if not is_used[variable] { names.push(name) }
+  }
+
+  names
+}
+
+// Returns, for each variable, whether a term uses it.
+fn Rule.used_variables(self) -> List<Bool> {
+  claim result == range_list(0, @variables.size).map(variable => mentions(@terms, variable))
 
   var is_used = List.filled(@variables.size, false)
   for at, term in @terms {
@@ -65,14 +106,7 @@ pub fn Rule.irrelevant(self) -> List<Text> {
     }
   }
 
-  var names = List<Text>()
-  for variable, name in @variables {
-    invariant names == unused(@terms, variable).map(each => @variables[each])
-
-    if not is_used[variable] { names.push(name) }
-  }
-
-  names
+  is_used
 }
 
 // Finds a rule that's true in the goal's wanted cases, and false in its unwanted ones. If the input

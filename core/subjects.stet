@@ -25,6 +25,12 @@ pub fn variables_by_subject(variables: [Text]) -> List<List<Size>> {
   subjects_of(variables).map((_, own) => own.map(each => each.variable))
 }
 
+// Returns whether the subject of these variables can hold a value.
+pub fn is_value_for(own: [Compared], value: Value) -> Bool {
+  own.any(each => is_same_kind(each.comparison.constant, value))
+    or own.all(each => each.comparison.constant == :null)
+}
+
 // Returns the cases that some values of the subjects give. With no comparisons, that's all of them.
 pub fn possible_cases(
   edit diagram: Diagram,
