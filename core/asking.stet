@@ -3,7 +3,9 @@
 
 import ../syntax/names { comparison_in, spelled }
 import ./comparison { Value }
-import ./subjects { can_hold, can_occur, is_value_for, subjects_of }
+import ./subjects {
+  can_give, can_hold, can_occur, is_value_for, own_variables_decide, subjects_of, value_shows_it,
+}
 import ./terms { value_in }
 
 pub type ValueError =
@@ -29,9 +31,9 @@ pub fn case_for(
   answers: Map<Text, Bool>,
 ) -> List<Bool> fails ValueError {
   require is_used.size == variables.size
-  claim succeeds == (first_problem(variables, is_used, values, answers) is none)
+  claim succeeds == are_acceptable(variables, is_used, values, answers)
   claim if fails problem {
-    first_problem(variables, is_used, values, answers) == problem
+    is_first_problem(problem, variables, is_used, values, answers)
   }
 
   claim if succeeds {
@@ -43,9 +45,19 @@ pub fn case_for(
   subjects = subjects_of(variables)
   var case = List<Bool>()
   for variable, name in variables {
+    invariant case.size == variable
+    invariant every done in 0..variable {
+      problem_with(done, variables, is_used, values, answers) is none
+    }
+
+    invariant every done in 0..variable {
+      if is_used[done] { given_answer(variables[done], values, answers) == case[done] }
+    }
+
     if comparison_in(name) is some(comparison) {
       subject = comparison.subject
       if values.get(subject) is some(value) {
+        proof own_variables_decide(variables, subject, subjects[subject], value, case)
         if not is_value_for(subjects[subject], value) { fail :wrong_kind(subject) }
         case.push(comparison.holds(value))
       } else {
@@ -80,17 +92,29 @@ spec fn given_answer(name: Text, values: Map<Text, Value>, answers: Map<Text, Bo
   comparison.holds(try values.get(comparison.subject))
 }
 
-pub spec fn first_problem(
+pub spec fn are_acceptable(
   variables: [Text],
   is_used: [Bool],
   values: Map<Text, Value>,
   answers: Map<Text, Bool>,
-) -> ValueError? {
-  at = try range_list(0, variables.size).find_where(variable => {
-    problem_with(variable, variables, is_used, values, answers) is not none
-  })
+) -> Bool {
+  every at in 0..variables.size {
+    problem_with(at, variables, is_used, values, answers) is none
+  }
+}
 
-  problem_with(at, variables, is_used, values, answers)
+pub spec fn is_first_problem(
+  problem: ValueError,
+  variables: [Text],
+  is_used: [Bool],
+  values: Map<Text, Value>,
+  answers: Map<Text, Bool>,
+) -> Bool {
+  any at in 0..variables.size {
+    problem_with(at, variables, is_used, values, answers) == problem and every earlier in 0..at {
+      problem_with(earlier, variables, is_used, values, answers) is none
+    }
+  }
 }
 
 spec fn problem_with(
@@ -133,4 +157,8 @@ pub proof fn real_values_give_a_possible_case(
   }
 
   claim can_occur(variables, case)
+
+  prove every subject: Text { can_give(variables, subject, case) } by {
+    value_shows_it(variables, subject, values.get(subject) else Value.null, case)
+  }
 }

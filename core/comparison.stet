@@ -1,6 +1,6 @@
 // Comparisons such as `age >= 18`, and the values that they're about.
 
-import ./number { Number, is_less, sample_numbers }
+import ./number { Number, is_less, is_same_side, sample_numbers }
 
 pub type Value = number(Number) | text(Text) | null
 
@@ -42,24 +42,81 @@ pub table is_same_kind(a: Value, b: Value) -> Bool {
 // Returns values that a subject can hold if it's compared with these constants. They compare with
 // the constants in every way that such a value can.
 pub fn sample_values(constants: [Value]) -> Set<Value> {
+  claim every sample in result { is_allowed_by(constants, sample) }
+  claim every value: Value {
+    if is_allowed_by(constants, value) {
+      any sample in result { are_alike(value, sample, constants) }
+    }
+  }
+
   var samples = Set.of(constants)
-  numbers = constants.filter_map(each => if each is :number(number) { number } else { none })
-  if not numbers.is_empty() {
-    samples.extend(sample_numbers(numbers).map(number => Value.number(number)))
-  }
-
-  if numbers.is_empty() or constants.any(each => each is :text(_)) {
-    samples.add(:text(unmentioned_text(constants)))
-  }
-
+  samples.extend(other_numbers(constants))
+  samples.extend(other_texts(constants))
   samples
 }
 
+fn other_numbers(constants: [Value]) -> List<Value> {
+  claim every sample in result { is_allowed_by(constants, sample) }
+  claim every value: Value {
+    if value is :number(_) and constants.any(each => each is :number(_)) {
+      any sample in result { are_alike(value, sample, constants) }
+    }
+  }
+
+  numbers = constants.filter_map(each => if each is :number(number) { number } else { none })
+  if numbers.is_empty() { return [] }
+  samples = sample_numbers(numbers)
+  prove every number: Number, sample: Number {
+    if every constant in numbers { is_same_side(number, sample, constant) } {
+      are_alike(:number(number), :number(sample), constants)
+    }
+  }
+
+  samples.map(number => Value.number(number))
+}
+
+// This text also stands for all that a subject can hold when it's only compared with null.
+fn other_texts(constants: [Value]) -> List<Value> {
+  claim every sample in result { is_allowed_by(constants, sample) }
+  claim every value: Value {
+    if is_allowed_by(constants, value)
+        and not constants.has(value)
+        and not (value is :number(_) and constants.any(each => each is :number(_))) {
+      any sample in result { are_alike(value, sample, constants) }
+    }
+  }
+
+  holds_texts = constants.any(each => each is :text(_)) or constants.all(each => each == :null)
+  if holds_texts { [:text(unmentioned_text(constants))] } else { [] }
+}
+
 fn unmentioned_text(constants: [Value]) -> Text {
+  claim not constants.has(:text(result))
+
   var longest: Size = 0
-  for constant in constants {
+  for at, constant in constants {
+    invariant every done in constants[..at] {
+      if done is :text(text) { text.size <= longest }
+    }
+
     if constant is :text(text) { longest = max(longest, text.size) }
   }
 
   "x".repeat(longest + 1)
+}
+
+// The claims above are written in terms of these definitions.
+
+pub spec fn is_allowed_by(constants: [Value], value: Value) -> Bool {
+  (any constant in constants { is_same_kind(constant, value) })
+    or every constant in constants { constant == :null }
+}
+
+// No comparison with one of these constants can tell the two values apart.
+pub spec fn are_alike(a: Value, b: Value, constants: [Value]) -> Bool {
+  every constant in constants {
+    (a == constant) == (b == constant)
+      and is_below(a, constant) == is_below(b, constant)
+      and is_below(constant, a) == is_below(constant, b)
+  }
 }

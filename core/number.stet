@@ -1,5 +1,7 @@
 // Decimal numbers of any length, which are compared exactly.
 
+part proofs/number
+
 // Each number has just one form, so `==` says whether two of them are equal.
 pub type Number {
   is_negative: Bool,
@@ -34,14 +36,25 @@ fn is_nearer_zero(a: Number, b: Number) -> Bool {
 // Returns numbers that compare with these constants in every way that a number can. They're the
 // constants, and a number just past each one. Zero and a number just below it fill the last gaps.
 pub fn sample_numbers(constants: [Number]) -> List<Number> {
+  claim every number: Number {
+    any sample in result {
+      every constant in constants { is_same_side(number, sample, constant) }
+    }
+  }
+
   places = constants.map(constant => constant.fraction.size).max() else 0
   zero = Number { is_negative: false, whole: [], fraction: [] }
   below_zero = Number { ..just_past(zero, places), is_negative: true }
-  constants + constants.map(constant => just_past(constant, places)) + [zero, below_zero]
+  past = constants.map(constant => just_past(constant, places))
+  proof samples_fill_gaps(constants, past, zero, below_zero, places)
+  constants + past + [zero, below_zero]
 }
 
 // Moves a number away from zero, by too little to reach another that has at most this many places.
 fn just_past(number: Number, places: Size) -> Number {
+  require number.fraction.size <= places
+  claim is_just_past(number, result, places) and result.is_negative == number.is_negative
+
   var fraction = copy number.fraction
   fraction.grow_to(places, '0')
   fraction.push('1')
@@ -49,6 +62,12 @@ fn just_past(number: Number, places: Size) -> Number {
 }
 
 // The claims above are written in terms of these definitions.
+
+pub spec fn is_same_side(a: Number, b: Number, constant: Number) -> Bool {
+  is_less(a, constant) == is_less(b, constant)
+    and is_less(constant, a) == is_less(constant, b)
+    and (a == constant) == (b == constant)
+}
 
 spec fn is_fraction(digits: [u8]) -> Bool {
   (every digit in digits { '0' <= digit <= '9' })

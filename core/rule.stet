@@ -4,7 +4,7 @@ part proofs/reorder, proofs/rule
 
 import ../search/propose { no_cover_is_shorter, propose }
 import ../syntax/formula_text
-import ./asking { ValueError, case_for, first_problem, is_case_for }
+import ./asking { ValueError, are_acceptable, case_for, is_case_for, is_first_problem }
 import ./comparison { Value }
 import ./diagram { Diagram }
 import ./order { Order }
@@ -60,9 +60,9 @@ pub fn Rule.holds_for(
 ) -> Bool fails ValueError {
   spec is_used = range_list(0, @variables.size).map(variable => mentions(@terms, variable))
 
-  claim succeeds == (first_problem(@variables, is_used, values, answers) is none)
+  claim succeeds == are_acceptable(@variables, is_used, values, answers)
   claim if fails problem {
-    first_problem(@variables, is_used, values, answers) == problem
+    is_first_problem(problem, @variables, is_used, values, answers)
   }
 
   claim if succeeds {

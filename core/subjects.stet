@@ -1,17 +1,21 @@
 // What a rule's subjects can hold, and so which combinations of answers are possible.
 
+part proofs/subjects
+
 import ../search/budget { Budget }
 import ../syntax/names { comparison_in }
-import ./comparison { Comparison, Value, is_same_kind, sample_values }
+import ./comparison { Comparison, Value, are_alike, is_allowed_by, is_same_kind, sample_values }
 import ./diagram { Cases, Diagram, all_cases, no_cases }
 import ./order { Order }
-import ./terms { Literal, Term, value_in }
+import ./terms { Literal, Term, matches, value_in }
 
 // A variable that's a comparison.
 pub data Compared { variable: Size, comparison: Comparison }
 
 // Returns each subject's variables, with the subjects in the order of their first appearance.
 pub fn subjects_of(variables: [Text]) -> Map<Text, List<Compared>> {
+  claim are_subjects(variables, result)
+
   var subjects = Map<Text, List<Compared>>()
   for variable, name in variables {
     comparison = comparison_in(name) else continue
@@ -46,10 +50,31 @@ pub fn possible_cases(
     }
   }
 
+  subjects = subjects_of(variables)
+  names = subjects.keys()
   var possible = all_cases
-  for own in reverse subjects_of(variables).values() {
-    given = cases_of_subject(edit diagram, own, order, edit budget)
+  for at, subject in reverse names {
+    invariant diagram.extends(old diagram) and diagram.knows(possible)
+    invariant every case: [Bool] {
+      diagram.has(possible, case) == every done in at..names.size {
+        can_give(variables, names[done], order.by_variable(case))
+      }
+    }
+
+    given = cases_of_subject(edit diagram, subjects[subject], order, edit budget)
+    prove every case: [Bool] {
+      diagram.has(given, case) == can_give(variables, subject, order.by_variable(case))
+    } by {
+      same_values_give_it(variables, subject, subjects[subject], order.by_variable(case))
+    }
+
     possible = budget.intersection(edit diagram, given, possible)
+  }
+
+  prove every case: [Bool] {
+    diagram.has(possible, case) == can_occur(variables, order.by_variable(case))
+  } by {
+    only_subjects_count(variables, names, order.by_variable(case))
   }
 
   possible
@@ -61,10 +86,30 @@ fn cases_of_subject(
   order: Order,
   edit budget: Budget,
 ) -> Cases {
+  claim diagram.extends(old diagram)
+  claim if succeeds {
+    diagram.knows(result) and every case: [Bool] {
+      diagram.has(result, case) == is_given_by_some_value(own, order.by_variable(case))
+    }
+  }
+
+  samples = sample_values(own.map(each => each.comparison.constant)).keys()
   var set = no_cases
-  for value in sample_values(own.map(each => each.comparison.constant)) {
+  for at, value in samples {
+    invariant diagram.extends(old diagram) and diagram.knows(set)
+    invariant every case: [Bool] {
+      diagram.has(set, case)
+        == any done in 0..at { is_given_by(samples[done], own, order.by_variable(case)) }
+    }
+
     matched = diagram.of_term(answers_for(value, own, order))
     set = budget.union(edit diagram, set, matched)
+  }
+
+  prove every case: [Bool] {
+    diagram.has(set, case) == is_given_by_some_value(own, order.by_variable(case))
+  } by {
+    samples_are_enough(own, samples, order.by_variable(case))
   }
 
   set
@@ -72,6 +117,10 @@ fn cases_of_subject(
 
 // Returns the answers that a subject's value gives, as a term about the order's levels.
 fn answers_for(value: Value, own: [Compared], order: Order) -> Term {
+  claim every case: [Bool] {
+    matches(result, case) == is_given_by(value, own, order.by_variable(case))
+  }
+
   var term = own.map(each => {
     Literal { variable: order.levels[each.variable], value: each.comparison.holds(value) }
   })
@@ -84,10 +133,16 @@ fn answers_for(value: Value, own: [Compared], order: Order) -> Term {
 
 // A case is possible if each subject can hold a value that gives its comparisons these answers.
 pub spec fn can_occur(variables: [Text], case: [Bool]) -> Bool {
-  every subject: Text {
-    any value: Value {
-      can_hold(variables, subject, value) and gives(variables, subject, value, case)
-    }
+  opaque
+
+  every subject: Text { can_give(variables, subject, case) }
+}
+
+pub spec fn can_give(variables: [Text], subject: Text, case: [Bool]) -> Bool {
+  opaque
+
+  any value: Value {
+    can_hold(variables, subject, value) and gives(variables, subject, value, case)
   }
 }
 

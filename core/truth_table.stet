@@ -8,8 +8,8 @@ import ../syntax/names { spelled, spelled_as_operand }
 import ./diagram { Cases, Diagram, no_cases }
 import ./order { Order }
 import ./rule { Form, Rule, find_rule, required_by, restore_order, restoring_keeps_claims }
-import ./subjects { can_occur, possible_cases, variables_by_subject }
-import ./terms { Literal, Term, covers, literal_count, matches, value_in }
+import ./subjects { can_occur, possible_cases, same_answers_occur_alike, variables_by_subject }
+import ./terms { Literal, Term, covers, is_shorter, literal_count, matches, value_in }
 import ./tighten { Goal, is_possible }
 
 pub type Cell = no | yes | either
@@ -84,13 +84,18 @@ pub fn simplify(source: Table, form: Form, effort: Size) -> Rule fails TableErro
 // Fails with OutOfSteps if the attempt doesn't have enough of them to build the table's diagram.
 fn simplify_in_order(source: Table, attempt: Attempt, form: Form, effort: Size) -> Rule {
   proved require is_well_formed(source) and attempt.order.variables.size == source.variables.size
+  claim if succeeds and is_term_list(source, form) {
+    result.is_no_longer_than(term_count(source, form), cells_in_terms(source, form))
+  }
 
   order = attempt.order
   var diagram = Diagram.new(source.variables.size), budget = Budget.new(attempt.steps)
   goal = goal_of(edit diagram, source, order, edit budget)
   spec before = diagram
   names = order.variables.map(variable => source.variables[variable])
-  found = find_rule(diagram, goal, written_terms(source, order, form), names, form, effort)
+  written = written_terms(source, order, form)
+  found = find_rule(diagram, goal, written, names, form, effort)
+  prove if written is some(own) { not is_shorter(own, found.terms) }
   rule = restore_order(found, order, source.variables)
   proof same_case_is_required_alike(source, order)
   proof restoring_keeps_claims(

@@ -39,9 +39,13 @@ proof fn same_case_is_required_alike(
   require every level, name in names { name == variables[order.variables[level]] }
   claim every by_level: [Bool], case: [Bool] {
     if order.is_same_case(by_level, case) {
-      required(formula, dont_care, names, by_level) == required(formula, dont_care, variables, case)
+      can_occur(variables, order.by_variable(by_level)) == can_occur(variables, case)
+        and is_true(formula, names, by_level) == is_true(formula, variables, case)
+        and is_true(dont_care, names, by_level) == is_true(dont_care, variables, case)
     }
   } by {
+    same_answers_occur_alike(variables, order.by_variable(by_level), case)
+
     // Each name has the same value in both cases, and so each formula does.
     only_values_count(formula, names, by_level, variables, case)
     only_values_count(dont_care, names, by_level, variables, case)
