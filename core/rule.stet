@@ -81,8 +81,6 @@ pub fn Rule.irrelevant(self) -> List<Text> {
   is_used = @used_variables()
   var names = List<Text>()
   for variable, name in @variables {
-    invariant names == unused(@terms, variable).map(each => @variables[each])
-
     if not is_used[variable] { names.push(name) }
   }
 

@@ -8,7 +8,7 @@ import ../syntax/names { spelled, spelled_as_operand }
 import ./diagram { Cases, Diagram, no_cases }
 import ./order { Order }
 import ./rule { Form, Rule, find_rule, required_by, restore_order, restoring_keeps_claims }
-import ./subjects { can_occur, possible_cases, same_answers_occur_alike, variables_by_subject }
+import ./subjects { can_occur, possible_cases, variables_by_subject }
 import ./terms { Literal, Term, covers, is_shorter, literal_count, matches, value_in }
 import ./tighten { Goal, is_possible }
 

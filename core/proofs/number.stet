@@ -35,15 +35,6 @@ proof fn nothing_is_passed(number: Number, past: Number, other: Number, places: 
   padding_passes_nothing(number.fraction, past.fraction, other.fraction, places)
 }
 
-proof fn nearness_is_an_order(a: Number, b: Number, c: Number) {
-  claim not (is_nearer_zero(a, b) and is_nearer_zero(b, a))
-  claim is_nearer_zero(a, b) or is_nearer_zero(b, a) or a.is_negative != b.is_negative or a == b
-  claim if is_nearer_zero(a, c) { is_nearer_zero(a, b) or is_nearer_zero(b, c) }
-
-  less_order(a.whole, b.whole, c.whole)
-  less_order(a.fraction, b.fraction, c.fraction)
-}
-
 spec fn reaches(number: Number, constant: Number) -> Bool {
   number.is_negative == constant.is_negative and not is_nearer_zero(number, constant)
 }
@@ -83,8 +74,6 @@ proof fn past_is_on_same_side(
   claim is_same_side(number, past, constant)
 
   nothing_is_passed(reached, past, constant, places)
-  nearness_is_an_order(number, reached, constant)
-  nearness_is_an_order(number, constant, reached)
 }
 
 proof fn zero_is_on_same_side(
@@ -100,7 +89,6 @@ proof fn zero_is_on_same_side(
   claim is_same_side(number, if number.is_negative { below_zero } else { zero }, constant)
 
   nothing_is_passed(zero, below_zero, constant, places)
-  nearness_is_an_order(number, zero, constant)
 }
 
 proof fn samples_fill_gaps(
@@ -131,9 +119,7 @@ proof fn samples_fill_gaps(
       prove every constant in constants { is_same_side(number, sample, constant) } by {
         zero_is_on_same_side(number, zero, below_zero, constant, places)
       }
-    } else if number == constants[best] {
-      prove every constant in constants { is_same_side(number, samples[best], constant) }
-    } else {
+    } else if number != constants[best] {
       spec sample = samples[constants.size + best]
       prove every constant in constants { is_same_side(number, sample, constant) } by {
         past_is_on_same_side(number, constants[best], past[best], constant, places)

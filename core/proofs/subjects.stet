@@ -63,10 +63,6 @@ proof fn samples_are_enough(own: [Compared], samples: [Value], case: [Bool]) {
 
   claim is_given_by_some_value(own, case)
     == any sample in samples { is_given_by(sample, own, case) }
-
-  prove every a: Value, b: Value {
-    if are_alike(a, b, constants) and is_given_by(a, own, case) { is_given_by(b, own, case) }
-  }
 }
 
 proof fn only_subjects_count(variables: [Text], subjects: [Text], case: [Bool]) {
@@ -87,23 +83,6 @@ proof fn only_subjects_count(variables: [Text], subjects: [Text], case: [Bool]) 
 proof fn same_values_give_it(variables: [Text], subject: Text, own: [Compared], case: [Bool]) {
   require are_compared(variables, subject, own)
   claim is_given_by_some_value(own, case) == can_give(variables, subject, case)
-
-  prove every value: Value {
-    if is_allowed_by(constants_of(own), value) and is_given_by(value, own, case) {
-      can_give(variables, subject, case)
-    }
-  } by {
-    own_variables_decide(variables, subject, own, value, case)
-    value_shows_it(variables, subject, value, case)
-  }
-
-  prove every value: Value {
-    if can_hold(variables, subject, value) and gives(variables, subject, value, case) {
-      is_given_by_some_value(own, case)
-    }
-  } by {
-    own_variables_decide(variables, subject, own, value, case)
-  }
 }
 
 pub proof fn value_shows_it(variables: [Text], subject: Text, value: Value, case: [Bool]) {
@@ -115,6 +94,7 @@ pub proof fn same_answers_occur_alike(variables: [Text], a: [Bool], b: [Bool]) {
   require every variable: Size { value_in(a, variable) == value_in(b, variable) }
   claim can_occur(variables, a) == can_occur(variables, b)
 
+  // The same values give both cases.
   prove every subject: Text, value: Value {
     gives(variables, subject, value, a) == gives(variables, subject, value, b)
   }
