@@ -38,6 +38,8 @@ demo/main.stet is another program to start from.
 | `parse_formula(text)`, `parse_table(text)` | Read a `Formula` or a `Table`, or fail with a `ParseError` that has a line and a column. You can also build those values yourself. |
 | `"{rule}"` | Prints a rule as a formula that `parse_formula` can read. |
 | `rule.holds(case)` | Returns its answer, given a value for each of `rule.variables`. Those are a table's columns, or the names in the formulas in order of first appearance. |
+| `rule.holds_for(values, answers)` | Returns its answer for real values, given by name, or fails with a `ValueError`. See Comparisons. |
+| `parse_number(text)` | Reads a `Number` of any length for `holds_for`, or fails with a `ParseError`. |
 | `rule.terms` | Its terms, shortest first. Each is a list of `Literal { variable, value }`, where `variable` is a position in `rule.variables`. |
 | `rule.irrelevant()` | Returns the variables that it doesn't use, all of which can be ignored together. |
 | `rule.is_shortest` | True if the search showed that no rule of this form has fewer terms, or as many terms and fewer variables in them. |
@@ -50,7 +52,8 @@ bar that aren't dashes. A formula's is the names written in it and in `dont_care
 
 **Formulas** have names, `true`, `false`, parentheses up to 500 deep, and these operators, from the
 tightest: `not` or `!`; `==` and `!=`; `and` or `&&`; `or` or `||`; and `->` for "implies". A name
-is a word such as `user.is_admin`, or any text in backticks, such as `` `age > 18` ``.
+is a word such as `user.is_admin`, a comparison such as `age > 18`, or any text in backticks, such
+as `` `first order` ``. `null` is a keyword too.
 
 **Tables** have a line for the heading and one for each row, with 1, 0, yes, no, true or false in
 each cell. A dash means "either" before the bar, and "doesn't matter" after it. Rows may overlap,
@@ -58,6 +61,53 @@ and their order makes no difference. A case that one row gives as true or false 
 another row has a dash for it. A table is refused if it gives a case as both true and false, or
 leaves one out and has no `else` row. The error shows such a case. For a table of everything that
 was ever observed, end with `else | -`.
+
+## Comparisons
+```stet
+import local/shortrule
+
+fn main() {
+  tangled = "age >= 18 and age >= 65 or age >= 18 and member or age < 18 and member"
+  rule = shortrule.simplify_formula(shortrule.parse_formula(tangled))
+  Console.print("{rule}")  // age >= 65 or member
+
+  var values = Map<Text, shortrule.Value>(), answers = Map<Text, Bool>()
+  values["age"] = :number(shortrule.parse_number("64.5"))
+  answers["member"] = false
+  Console.print("{rule.holds_for(values, answers)}")  // false
+}
+```
+
+A comparison is a subject, an operator and a constant, in that order. A subject is a name that needs
+no backticks.
+
+| Constant | Operators | How it's written |
+|-|-|-|
+| A number | `<`, `<=`, `>`, `>=`, `==`, `!=` | An optional minus, digits, and optionally a point and more digits. Numbers of any length are compared exactly, and `3.0` equals `3`. |
+| A text | `==`, `!=` | On one line in double quotes, inside which two stand for one. Case matters. |
+| Null | `==`, `!=` | `null` |
+
+Each comparison is one variable. It stands wherever a name can, also in a table's heading, so it
+binds tighter than `not`. Its name is as written, but with one space on each side of the operator.
+Any name whose whole text reads as a comparison is one too, even in backticks or built by a program.
+It keeps its spelling, and prints in backticks unless it reads back as the same name. `a == b`
+compares two yes-or-no variables, and a subject's name standing alone is an unrelated one.
+
+A subject holds one value, of any kind that it's compared with among the rule's variables: any
+number, any text, or null. If it's only compared with null, it can hold anything. Where the value
+and the constant differ in kind, `!=` is true and every other operator is false. Different subjects
+are unrelated. **Numbers aren't taken to be whole,** so `n > 3 and n < 4` can be true, and
+`age > 17` isn't the same as `age >= 18`.
+
+A combination of answers that no values can give isn't a case at all, here or anywhere else in this
+file. It never matters, a table needn't list it, rows may disagree about it, and `else` doesn't
+reach it. A rule only uses comparisons that you wrote.
+
+`holds_for` takes a `:number(n)`, `:text(t)` or `:null` for each subject in `values`, and a Bool for
+each plain variable in `answers`. You may leave out whatever the rule's terms don't use, and names
+that it doesn't know are ignored. It fails with `:missing_value(subject)` or `:missing_answer(name)`
+if the terms use one that's missing, and with `:wrong_kind(subject)` if any subject is given a value
+that it can't hold. The error is for the first of those in the order of `rule.variables`.
 
 ## How short, and how fast
 The package merges cases into the broadest valid terms, takes the essential ones, and searches for
@@ -88,18 +138,22 @@ For an and-of-ors, swap "and" with "or", and true with false.
 | 50 role columns and then 50 resource columns, with a row for each of 50 pairs | 5 ms | yes |
 | An or of 500 pairs (1,000 variables) | 0.3 s | yes |
 | An or of 2,000 pairs | 5 s, and 1.8 GB | no, though it finds that rule |
+| An or of 100 bands of one number, or of 200 codes | 0.2 s | the codes are |
+| An or of 2,000 codes of one subject | 10 s, and 1 GB | no, though it finds that rule |
 
 `effort` only limits the search, so run untrusted input under limits of your own.
 - The answer can be huge. "An odd number of these 30" needs 2^29 terms.
 - Cases are kept in a decision diagram, which is only small if variables that belong together are
   near each other in it. Two orders take turns until one has built it: yours, and one that brings
   together the variables of each row or part of a formula, starting with small ones whose variables
-  are rare. Your own order is still the one in `variables`, `holds` and errors.
+  are rare. If a subject has several comparisons, a third order keeps those together. Your own order
+  is still the one in `variables`, `holds` and errors.
 - So an input can still be slow if each of its variables belongs with several others, in a web that
-  neither order untangles. A table in which each of 30 roles has 4 of 30 resources, chosen at
+  no order untangles. A table in which each of 30 yes-or-no roles has 4 of 30 resources, chosen at
   random, takes over 15 s and gigabytes.
 - Checking a rule can take a pass over that diagram for each of its literals, so with thousands of
-  variables, time and memory can grow with the square of their number.
+  variables, time and memory can grow with the square of their number. So can the work of finding
+  which answers to comparisons are possible.
 - Each variable takes stack space, and so does each level of a `Formula` that you build yourself. A
   native program handles 100,000 of either, but 200,000 variables or a million levels can panic.
 
@@ -108,6 +162,12 @@ For every `Formula` and `Table`, in both forms and with any effort, if the call 
 without a panic:
 - The rule agrees with the input in every case that matters, and `holds` gives the rule's answer.
 - Dropping any term, or any variable from a term, changes a case that matters.
+- The cases that are left out as impossible are exactly those that no values of the subjects give.
+  So any values that the subjects can hold make a case, and no impossible combination keeps a term
+  or a variable, gets a table refused or is shown in a refusal.
+- `holds_for` gives the rule's answer for the case that its values make, whatever those left out
+  would be. It fails exactly when a value that the terms use is missing or a subject can't hold its
+  value, and the error is for the first of those.
 - A table is refused exactly when it gives a case as both true and false, leaves one out with no
   `else`, repeats a name or has a row of the wrong width. The name, rows or case in the error really
   have that problem.
@@ -123,13 +183,17 @@ without a panic:
   `holds` doesn't panic if it's given a value for each of those.
 
 The proofs start from a `Formula` or a `Table`, and stop at a `Rule` or a `TableError`, so they say
-nothing about text. They rely on the claims of Stet's own libraries.
+nothing about text. They take as given which comparison a name reads as, and what a comparison
+answers for a value. They rely on the claims of Stet's own libraries.
 
 These are only tested:
 - What text means. Drawn formulas, in every spelling and with tokens out of place, are compared with
   a separate, slow reading of the operators above. Drawn tables are written out and read back, and
   rows with words lost, repeated or moved are compared with a reading of each line by itself.
   Errors' places and messages rest on examples.
+- Which comparison a name reads as, and what it answers for a value, including how numbers are
+  ordered and which values are of one kind. Those rest on examples, on drawn numbers, and on drawn
+  formulas and tables that are compared with a slow model, which tries a grid of values.
 - Printing. Drawn rules and names are read back, and errors rest on examples.
 - That the search finishes, so that `is_shortest` is ever true. It does on every table of three
   variables, random ones of five and six, and formulas of fifteen in three parts, all of which are
@@ -138,7 +202,8 @@ These are only tested:
   no effort given, the rules behind tables of up to 20,000 observations are found.
 - The effort for a call that gives none, on examples, and that a repeated call gives the same rule,
   on drawn formulas. The package reads no clock and draws no random numbers.
-- That the diagram's order doesn't change which case a refusal shows, on drawn tables.
+- That a refusal shows the first bad case, and that the diagram's order doesn't change which that
+  is, on drawn tables.
 - Time and memory. Drawn inputs limit the steps that it takes to combine two sets of cases, to merge
   cases within an effort, and to check a rule. Drawn terms over shuffled variables have to finish
   within a test's time limit.
@@ -150,5 +215,6 @@ These are only tested:
 ## Where things are
 shortrule.stet is the interface, and has the claims about its calls. search/ proposes terms, and
 proves that a search which finishes has overlooked nothing shorter. core/tighten.stet then makes
-those terms right. search/ordering.stet chooses the diagram's order, and syntax/ reads and writes
+those terms right. core/subjects.stet finds the possible cases, and core/asking.stet turns real
+values into a case. search/ordering.stet chooses the diagram's order, and syntax/ reads and writes
 text. Lemmas are in core/proofs/ and search/proofs/.
