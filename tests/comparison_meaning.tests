@@ -271,7 +271,7 @@ test "real values get the formula's answer, or else the first problem with them"
   formula = with_names(random_formula(edit rng, names, 4), names)
   rule = shortrule.simplify_formula(formula, form: form)
   for _ in 0..30 {
-    held = subjects.map(subject => {
+    var held = subjects.map(subject => {
       pick(
         edit rng,
         if rng.below(4) == 0 { grid[grid.size - 7..] } else { values_of(subject, columns) },
@@ -294,6 +294,12 @@ test "real values get the formula's answer, or else the first problem with them"
       }
 
       panic("the values weren't refused")
+    }
+
+    // A subject that was left out still has a value that it can hold.
+    for at, subject in subjects {
+      allowed = values_of(subject, columns)
+      if not allowed.has(held[at]) { held[at] = allowed[0] }
     }
 
     expect rule.holds_for(values, answers)
