@@ -1,10 +1,9 @@
 # Notes
 
 ## Open questions
-- Is a name with spaces around a comparison, such as `` ` age > 18 ` ``, a comparison? I took it to
-  be one, since a formula with that text is. One with parentheses around it isn't.
-- Where does a subject come "in the order of the rule's variables"? I put it at its first
-  comparison, even if the terms only use a later one.
+- Should `not (age < 18)` print as `age >= 18` when `age` can be null or a text? Both comparisons are
+  false for such a value, so the pasted rule would break rule 12. I kept the `not` there, unless the
+  rest of the rule plainly settles those values, as in `age != null and age >= 18`.
 
 ## Rules that must always hold
 A combination of answers that no values can give isn't a case, in any of these.
@@ -29,6 +28,9 @@ A combination of answers that no values can give isn't a case, in any of these.
     variable in my rule, or gets my table refused.
 14. Asking with real values fails, without a panic, just when a value that the terms use is missing
     or a subject is given one that it can't hold. The error names the first such subject or variable.
+15. My printed rule can be read as a formula, and rule 12 holds for that text too.
+16. Printing an opposite operator changes only the text. My rule's variables, terms and irrelevant
+    variables stay the same, and so does whether it's known to be shortest.
 
 ## Other rules that a user would notice
 - A variable that's only in the `dont_care` formula is one of the rule's variables, and the rule may
@@ -38,6 +40,12 @@ A combination of answers that no values can give isn't a case, in any of these.
   and `a == null` are two variables, which always have the same answer.
 - A name outside backticks starts with a letter or `_`. One with a combining mark, as most Hindi
   words have, needs backticks. Inside them, two stand for one.
+- A name with spaces around a comparison, such as `` ` age > 18 ` ``, is a comparison. One with
+  parentheses around it isn't.
+- In the order of errors, a subject comes at its first comparison, even if the terms only use a
+  later one.
+- A negated comparison prints with the opposite operator. It keeps its `not` if it prints in
+  backticks, if that opposite is listed as irrelevant, or if a null or a text could change the answer.
 - A subject is never in backticks of its own, so `` `age` > 18 `` is refused.
 - A number can't run into a word, so `n > 1and a` is refused. `007` equals `7`, and `-0` equals `0`.
 - A text in a comparison has neither an LF nor a CR. Texts are equal if their bytes are.
