@@ -31,7 +31,7 @@ test "a rule comes in either form" {
 }
 
 test "a comparison prints without backticks if it reads back as the same name" {
-  expect simplified("not age>=65 and `n == 3.0`") == "not (age >= 65) and n == 3.0"
+  expect simplified("not age>=65 and `n == 3.0`") == "age < 65 and n == 3.0"
   text = each("`age>=65`", "not `age  >= 65`", "not `null`", "s == \"a`b\"\"\"")
   expect simplified(text) == text
 }

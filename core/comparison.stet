@@ -14,6 +14,17 @@ pub table Operator | symbol: Str {
   greater          | ">"
 }
 
+// For a number, an operator's opposite gives the other answer. For a null or a text, only `==` and
+// `!=` do, since the rest are all false.
+pub table opposite(operator: Operator) -> Operator {
+  :equal    => :unequal
+  :unequal  => :equal
+  :at_most  => :greater
+  :at_least => :less
+  :less     => :at_least
+  :greater  => :at_most
+}
+
 pub data Comparison { subject: Text, operator: Operator, constant: Value }
 
 // Returns the comparison's answer when its subject has this value.

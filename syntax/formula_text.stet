@@ -5,6 +5,7 @@ import ../core/formula { Formula }
 import ../core/rule { Form, Rule }
 import ../core/terms { Literal }
 import ./names { eat_keyword, read_name, spelled, spelled_as_operand }
+import ./opposites { Opposites }
 
 // Each level of parentheses takes stack space, here and in all that walks the formula.
 const max_nesting = 500
@@ -100,9 +101,14 @@ pub fn write(rule: Rule) -> Text {
   (between_terms, between_literals, value_if_empty) = spelling(rule.form)
   if rule.terms.is_empty() { return "{value_if_empty}" }
 
+  opposites = Opposites.new(rule)
   parts = rule.terms.map(term => {
     if term.is_empty() { return "{not value_if_empty}" }
-    text = term.map(literal => write_literal(literal, rule.variables)).join(between_literals)
+    literals = term.map(literal => {
+      opposites.name_for(literal) else write_literal(literal, rule.variables)
+    })
+
+    text = literals.join(between_literals)
     if term.size > 1 and rule.terms.size > 1 { "({text})" } else { text }
   })
 

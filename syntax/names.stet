@@ -3,7 +3,7 @@
 
 import scan { ParseError, Scanner }
 import unicode
-import ../core/comparison { Comparison, Operator, Value }
+import ../core/comparison { Comparison, Operator, Value, opposite }
 import ./value_text { read_number, read_text }
 
 // These are recognized in any case, so that a `TRUE` from SQL isn't taken for a variable.
@@ -41,6 +41,17 @@ pub fn spelled(name: Str) -> Text {
 // Like `spelled`, but for a name beside an operator, where a comparison is clearer in parentheses.
 pub fn spelled_as_operand(name: Str) -> Text {
   if is_plain_comparison(name) { "({name})" } else { spelled(name) }
+}
+
+// Returns a comparison's name with the opposite operator, or none for any other name and for one
+// that prints in backticks.
+pub fn opposite_name(name: Str) -> Text? {
+  found = try parse_comparison(name)
+  if found.name != name { return none }
+
+  Comparison { subject, operator, .. } = found.comparison
+  constant = name["{subject} {operator.symbol} ".size..]
+  "{subject} {opposite(operator).symbol} {constant}"
 }
 
 // A comparison's name is as it was written, but with one space on each side of its operator.

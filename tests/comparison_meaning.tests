@@ -306,3 +306,48 @@ test "real values get the formula's answer, or else the first problem with them"
       == evaluate(formula, names, case_for(columns, held, plain))
   }
 }
+
+// Adds the opposite of each comparison, since a printed rule may have those.
+fn with_opposites(columns: [Column]) -> List<Column> {
+  opposites: List<Text> = ["!=", "==", ">=", ">", "<=", "<"]
+  columns + columns.filter_map(column => {
+    operator = opposites[try operators.find(column.operator)]
+    Column {
+      ..column,
+      name: "{column.subject} {operator} {written(try column.constant)}",
+      operator,
+    }
+  })
+}
+
+fn names_in(formula: Formula) -> List<Text> {
+  match formula {
+    :constant(_) => []
+    :variable(name) => [name]
+    :negation(inner) => names_in(inner)
+    :all_of(parts) | :any_of(parts) => parts.flat_map(part => names_in(part))
+    :same(left, right) => names_in(left) + names_in(right)
+  }
+}
+
+test "a printed rule gives the rule's answer for all values, and shows no irrelevant name" (
+  seed: u32,
+  form: Form,
+) {
+  var rng = random.new(seed)
+  columns = random_columns(edit rng)
+  names = columns.map(column => column.name)
+  readable = with_opposites(columns)
+  readable_names = readable.map(column => column.name)
+  cases = possible_cases(readable)
+  for _ in 0..10 {
+    formula = with_names(random_formula(edit rng, names, 4), names)
+    dont_care = pick(edit rng, [random_formula(edit rng, names, 2), :constant(false)])
+    rule = shortrule.simplify_formula(formula, dont_care, form)
+    printed = shortrule.parse_formula(rule.text())
+    expect not names_in(printed).any(name => rule.irrelevant().has(name))
+    for case in cases {
+      expect evaluate(printed, readable_names, case) == rule.holds(case[..names.size])
+    }
+  }
+}

@@ -57,7 +57,7 @@ test "a subject only holds the kinds of value that it's compared with" {
 
 test "a comparison that's only in `dont_care` adds to what its subject can hold" {
   rule = simplify_formula(parse_formula("n < 1 or n >= 1"), parse_formula("n == null and a"))
-  expect rule.text() == "not (n == null)"
+  expect rule.text() == "n != null"
 }
 
 test "different subjects are unrelated, and so is a subject's name alone" {
@@ -86,8 +86,8 @@ test "rows may disagree about an impossible case" {
     "0 0 0 | 0",
   ]
 
-  expect outcome_of(lines) == "age >= 65 or (not (age < 18) and member)"
-  expect outcome_of(lines, :and_of_ors) == "not (age < 18) and (age >= 65 or member)"
+  expect outcome_of(lines) == "age >= 65 or (age >= 18 and member)"
+  expect outcome_of(lines, :and_of_ors) == "age >= 18 and (age >= 65 or member)"
 }
 
 const ages = "age >= 18  age >= 65 | r"
