@@ -105,7 +105,7 @@ pub fn write(rule: Rule) -> Text {
   parts = rule.terms.map(term => {
     if term.is_empty() { return "{not value_if_empty}" }
     literals = term.map(literal => {
-      opposites.name_for(literal) else write_literal(literal, rule.variables)
+      opposites.name_for(literal, term) else write_literal(literal, rule.variables)
     })
 
     text = literals.join(between_literals)

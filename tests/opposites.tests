@@ -55,3 +55,34 @@ test "a null doesn't hold back `==`, `!=` or another subject" {
   expect simplified("(not (age == 18) or age == null) and not (height < 150)", each(Form.all))
     == "age != 18 and height >= 150"
 }
+
+test "the opposite is printed if the rule has already turned away a null" {
+  form = each(Form.all)
+  expect simplified("age != null and not age < 18", form) == "age != null and age >= 18"
+  expect simplified("(age != null or a) and not age < 18 and age < 65", form)
+    == "age >= 18 and age < 65"
+  expect simplified("vip or age != null and not age < 18", :and_of_ors)
+    == "(vip or age != null) and (vip or age >= 18)"
+}
+
+test "the opposite is printed if another term lets a null in" {
+  expect simplified("age == null or not age < 18 and member")
+    == "age == null or (age >= 18 and member)"
+  expect simplified("age == null and vip or not age < 18 and member")
+    == "(age == null and vip) or (not (age < 18) and member)"
+}
+
+test "every null and text has to be settled" {
+  expect simplified(`age != null and not age < 18 or age == "n/a"`, each(Form.all))
+    == "age != null and not (age < 18)"
+}
+
+test "two comparisons can't each leave a null to the other" {
+  expect simplified("not age < 65 or not age >= 18 or age == null", each(Form.all))
+    == "not (age < 65) or not (age >= 18)"
+}
+
+test "each term is judged by itself" {
+  expect simplified("a and not age < 18 or b and age != null and not age < 18")
+    == "(a and not (age < 18)) or (age >= 18 and b and age != null)"
+}
