@@ -351,3 +351,46 @@ test "a printed rule gives the rule's answer for all values, and shows no irrele
     }
   }
 }
+
+// Returns the texts that the ticket allows for a literal.
+fn spellings_of(literal: Literal, rule: Rule, columns: [Column]) -> List<Text> {
+  column = columns[literal.variable]
+  if column.constant is none {
+    return [if literal.value { column.name } else { "not {column.name}" }]
+  }
+
+  if not column.name.starts_with("{column.subject} ") {
+    return [if literal.value { "`{column.name}`" } else { "not `{column.name}`" }]
+  }
+
+  if literal.value { return [column.name] }
+  opposite = with_opposites([column])[1].name
+  kept = "not ({column.name})"
+  if rule.irrelevant().has(opposite) { return [kept] }
+  is_exact = column.operator is "==" | "!="
+    or values_of(column.subject, columns).all(value => value is :tenths(_))
+
+  // Where both are allowed, the test above finds an opposite that changes an answer.
+  if is_exact { [opposite] } else { [opposite, kept] }
+}
+
+test "each literal prints in its place, and keeps a `not` only for a reason" (
+  seed: u32,
+  form: Form,
+) {
+  var rng = random.new(seed)
+  columns = random_columns(edit rng)
+  names = columns.map(column => column.name)
+  rule =
+    shortrule.simplify_formula(with_names(random_formula(edit rng, names, 4), names), form: form)
+  (outer, inner) = if form == :or_of_ands { (" or ", " and ") } else { (" and ", " or ") }
+  parts = rule.text().split_text(outer).map(part => copy part)
+  for at, term in rule.terms {
+    part = parts[at]
+    bare = if term.size > 1 and parts.size > 1 { part[1..part.size - 1] } else { part[..] }
+    printed = bare.split_text(inner).list()
+    for place, literal in term {
+      expect spellings_of(literal, rule, columns).has(printed[place])
+    }
+  }
+}
