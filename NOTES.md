@@ -1,9 +1,10 @@
 # Notes
 
 ## Open questions
-- Should `not (age < 18)` print as `age >= 18` when `age` can be null or a text? Both comparisons are
-  false for such a value, so the pasted rule would break rule 12. I kept the `not` there, unless the
-  rest of the rule plainly settles those values, as in `age != null and age >= 18`.
+- Should `not (age < 18)` print as `age >= 18` when `age` can be null or a text? Both comparisons
+  are false for such a value, so the pasted rule would break rule 12. I kept the `not` there, unless
+  the rest of the rule plainly settles those values, as in `age != null and age >= 18`. It also
+  stays where only several terms together settle them, or where they were said not to matter.
 
 ## Rules that must always hold
 A combination of answers that no values can give isn't a case, in any of these.
@@ -45,7 +46,8 @@ A combination of answers that no values can give isn't a case, in any of these.
 - In the order of errors, a subject comes at its first comparison, even if the terms only use a
   later one.
 - A negated comparison prints with the opposite operator. It keeps its `not` if it prints in
-  backticks, if that opposite is listed as irrelevant, or if a null or a text could change the answer.
+  backticks, if that opposite is listed as irrelevant, or if a null or a text could change the
+  answer.
 - A subject is never in backticks of its own, so `` `age` > 18 `` is refused.
 - A number can't run into a word, so `n > 1and a` is refused. `007` equals `7`, and `-0` equals `0`.
 - A text in a comparison has neither an LF nor a CR. Texts are equal if their bytes are.

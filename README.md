@@ -36,7 +36,7 @@ demo/main.stet is another program to start from.
 | `simplify_formula(formula, dont_care, form, effort)` | Returns a rule that equals `formula` wherever `dont_care` is false. Only `formula` is needed. |
 | `simplify_table(table, form, effort)` | Returns a rule for a table, or fails with a `TableError`. Only `table` is needed. |
 | `parse_formula(text)`, `parse_table(text)` | Read a `Formula` or a `Table`, or fail with a `ParseError` that has a line and a column. You can also build those values yourself. |
-| `"{rule}"` | Prints a rule as a formula that `parse_formula` can read. |
+| `"{rule}"` | Prints a rule as a formula that `parse_formula` can read. See Comparisons for how a negated one prints. |
 | `rule.holds(case)` | Returns its answer, given a value for each of `rule.variables`. Those are a table's columns, or the names in the formulas in order of first appearance. |
 | `rule.holds_for(values, answers)` | Returns its answer for real values, given by name, or fails with a `ValueError`. See Comparisons. |
 | `parse_number(text)` | Reads a `Number` of any length for `holds_for`, or fails with a `ParseError`. |
@@ -101,7 +101,22 @@ are unrelated. **Numbers aren't taken to be whole,** so `n > 3 and n < 4` can be
 
 A combination of answers that no values can give isn't a case at all, here or anywhere else in this
 file. It never matters, a table needn't list it, rows may disagree about it, and `else` doesn't
-reach it. A rule only uses comparisons that you wrote.
+reach it. A rule's variables only include comparisons that you wrote.
+
+**A negated comparison prints with the opposite operator,** so `not (age >= 65)` prints as
+`age < 65`. The opposites are `<` and `>=`, `>` and `<=`, and `==` and `!=`. The subject and the
+constant stay as you spelled them. Only the text changes, and the opposite doesn't become one of the
+rule's variables. The `not` stays:
+- If the name prints in backticks.
+- If the opposite, spelled just that way, is listed as irrelevant.
+- If the subject can be null or a text, and the operator is `<`, `<=`, `>` or `>=`. For a null
+  `age`, `not (age < 18)` is true but `age >= 18` is false, so `not (age < 18) or age == null`
+  prints as `not (age < 18)`. The opposite is still printed if each such value is settled by another
+  comparison in the term, or by one other term that negates no such comparison itself. So you get
+  `age != null and age >= 18`, and `age == null or (age >= 18 and member)`.
+
+The text gives the rule's answer for any values that the subjects can hold, even in a case that
+doesn't matter.
 
 `holds_for` takes a `:number(n)`, `:text(t)` or `:null` for each subject in `values`, and a Bool for
 each plain variable in `answers`. You may leave out whatever the rule's terms don't use, and names
@@ -194,7 +209,9 @@ These are only tested:
 - Which comparison a name reads as, and what it answers for a value, including how numbers are
   ordered and which values are of one kind. Those rest on examples, on drawn numbers, and on drawn
   formulas and tables that are compared with a slow model, which tries a grid of values.
-- Printing. Drawn rules and names are read back, and errors rest on examples.
+- Printing. Drawn rules and names are read back, and errors rest on examples. The text of drawn
+  rules with comparisons is tried on the grid of values, and its operators are compared with the
+  slow model's. That the opposite is printed where a null or a text is settled rests on examples.
 - That the search finishes, so that `is_shortest` is ever true. It does on every table of three
   variables, random ones of five and six, and formulas of fifteen in three parts, all of which are
   also compared with an exhaustive search.

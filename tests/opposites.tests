@@ -86,3 +86,8 @@ test "each term is judged by itself" {
   expect simplified("a and not age < 18 or b and age != null and not age < 18")
     == "(a and not (age < 18)) or (age >= 18 and b and age != null)"
 }
+
+test "the text gives the rule's answer for a null, even if that case doesn't matter" {
+  rule = simplify_formula(parse_formula("not age < 18"), dont_care: parse_formula("age == null"))
+  expect rule.text() == "not (age < 18)"
+}
