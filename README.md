@@ -42,7 +42,7 @@ demo/main.stet is another program to start from.
 | `parse_number(text)` | Reads a `Number` of any length for `holds_for`, or fails with a `ParseError`. |
 | `rule.terms` | Its terms, shortest first. Each is a list of `Literal { variable, value }`, where `variable` is a position in `rule.variables`. |
 | `rule.irrelevant()` | Returns the variables that it doesn't use, all of which can be ignored together. |
-| `rule.is_shortest` | True if the search showed that no rule of this form has fewer terms, or as many terms and fewer variables in them. |
+| `rule.is_shortest` | True if the search showed that no rule of this form, made of the same variables, has fewer terms, or as many terms and fewer variables in them. |
 
 `form` is `:or_of_ands`, which is the default, or `:and_of_ors`.
 
@@ -177,19 +177,20 @@ For every `Formula` and `Table`, in both forms and with any effort, if the call 
 without a panic:
 - The rule agrees with the input in every case that matters, and `holds` gives the rule's answer.
 - Dropping any term, or any variable from a term, changes a case that matters.
-- The cases that are left out as impossible are exactly those that no values of the subjects give.
-  So any values that the subjects can hold make a case, and no impossible combination keeps a term
-  or a variable, gets a table refused or is shown in a refusal.
-- `holds_for` gives the rule's answer for the case that its values make, whatever those left out
-  would be. It fails exactly when a value that the terms use is missing or a subject can't hold its
-  value, and the error is for the first of those.
+- A combination of answers is left out as impossible exactly when no values that the subjects can
+  hold give it. Such a combination never keeps a term or a variable, gets a table refused or shows
+  in a refusal.
+- `holds_for` gives the rule's answer for your values, and those that you leave out couldn't change
+  it. It fails exactly when a value that the terms use is missing or a subject can't hold its value.
+  The error is for the first of those.
 - A table is refused exactly when it gives a case as both true and false, leaves one out with no
   `else`, repeats a name or has a row of the wrong width. The name, rows or case in the error really
   have that problem.
 - `irrelevant` lists exactly the variables that no term uses, and those never affect the rule's
   answer.
-- If `is_shortest` is true, no rule of that form that agrees with the input has fewer terms, or as
-  many terms and fewer variables in them.
+- If `is_shortest` is true, no right rule of that form, made of the same variables, has fewer terms,
+  or as many terms and fewer variables in them. A comparison that you didn't write may still be
+  shorter, as `age >= 18` is for `age == 18 or age > 18`.
 - If the input is already a list of terms in the requested form, the rule is no longer than that
   list. A name that's repeated within a term counts each time.
 - `variables` is a table's columns. For a formula it's just the names in `formula` and then in
@@ -197,9 +198,15 @@ without a panic:
 - A rule's terms come shortest first, and each literal's `variable` is a position in `variables`.
   `holds` doesn't panic if it's given a value for each of those.
 
-The proofs start from a `Formula` or a `Table`, and stop at a `Rule` or a `TableError`, so they say
-nothing about text. They take as given which comparison a name reads as, and what a comparison
-answers for a value. They rely on the claims of Stet's own libraries.
+The proofs have these limits:
+- They say nothing about the text that's read or printed. They're about `rule.terms`, and the
+  printed rule can have a comparison to spare, such as the first in `age != null and age >= 18`.
+- They only cover the kinds of value that you compare a subject with, so `age < 18 or age >= 18`
+  gives `true`. If `age` can be null, compare it with `null` somewhere in your input.
+- They take as given which comparison a name reads as, and what it answers for a value. Your own
+  language may answer differently. Here `age < 18` is false for a null, so
+  `age != null and age < 18` loses its null check.
+- They rely on the claims of Stet's own libraries.
 
 These are only tested:
 - What text means. Drawn formulas, in every spelling and with tokens out of place, are compared with
