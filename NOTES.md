@@ -1,10 +1,7 @@
 # Notes
 
 ## Open questions
-- Should `not (age < 18)` print as `age >= 18` when `age` can be null or a text? Both comparisons
-  are false for such a value, so the pasted rule would break rule 12. I kept the `not` there, unless
-  the rest of the rule plainly settles those values, as in `age != null and age >= 18`. It also
-  stays where only several terms together settle them, or where they were said not to matter.
+None.
 
 ## Rules that must always hold
 A combination of answers that no values can give isn't a case, in any of these.
@@ -32,6 +29,9 @@ A combination of answers that no values can give isn't a case, in any of these.
 15. My printed rule can be read as a formula, and rule 12 holds for that text too.
 16. Printing an opposite operator changes only the text. My rule's variables, terms and irrelevant
     variables stay the same, and so does whether it's known to be shortest.
+17. A negated comparison keeps its `not` where a null or a text could change the answer. It also
+    keeps it where that case doesn't matter, or where only several terms together settle it.
+18. A row of nothing but dashes in my table's text is refused.
 
 ## Other rules that a user would notice
 - A variable that's only in the `dont_care` formula is one of the rule's variables, and the rule may
@@ -57,6 +57,9 @@ A combination of answers that no values can give isn't a case, in any of these.
 - In a table's text, `#` starts a comment, the result's column needs a name, and `else` comes last.
 - A table's lines end with LF or CR LF. Digits and dashes need no spaces between them, so `10` is
   two cells.
+- A line with only dashes and one bar gets the error for a row of dashes, at its first character that
+  isn't a space. That's so however many dashes it has, and also above the heading or below `else`.
+  In a table with no variables, `| -` is such a row.
 - A refusal shows the first possible bad case that a full table would list, counting up from all
   zeros. Its message has each comparison in parentheses, as in `[(age >= 18)=1 member=0]`.
 - A `TableError` holds rows' positions from 0, and its message counts them from 1.

@@ -62,6 +62,10 @@ another row has a dash for it. A table is refused if it gives a case as both tru
 leaves one out and has no `else` row. The error shows such a case. For a table of everything that
 was ever observed, end with `else | -`.
 
+In a table's text, a row whose cells are all dashes, the result's too, is a `ParseError` wherever it
+stands, since `- - - | -` could be meant as an underline. Remove the line, or end the table with
+`else | -`. A `Table` that you build may have such a row.
+
 ## Comparisons
 ```stet
 import local/shortrule

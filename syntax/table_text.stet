@@ -12,14 +12,17 @@ import ./names { eat_keyword, read_name }
 
 pub fn parse(text: Str) -> Table fails ParseError {
   var input = scan.new(text, Comments { line: "#" })
+  refuse_underline(input)
   variables = read_heading(edit input)
 
   var rows = List<Row>()
   while input.skip_to_token() is not none {
+    refuse_underline(input)
     if eat_keyword(edit input, "else") {
       expect_more(input, "a |")
       input.expect_token("|")
       otherwise = read_outcome(edit input)
+      refuse_underline(input)
       if input.skip_to_token() is not none { fail input.error("the else row has to come last") }
       return Table { variables, rows, otherwise }
     }
@@ -28,6 +31,26 @@ pub fn parse(text: Str) -> Table fails ParseError {
   }
 
   Table { variables, rows }
+}
+
+// Fails if the next line is all dashes on both sides of its bar. It looks like an underline, but as
+// a row it would say that no unlisted case matters, whatever the `else` gives.
+fn refuse_underline(input: Scanner) {
+  var ahead = input
+  _ = ahead.skip_to_token()
+  start = ahead.offset()
+  while ahead.eat_token("-") {}
+  if not ahead.eat_token("|") { return }
+  loop {
+    if not ahead.eat_token("-") { return }
+    if is_at_line_end(ahead) { break }
+  }
+
+  if ahead.text_since(start).has('\n') { return }
+  fail input.error_at(
+    start,
+    "a row can't be all dashes, so remove this line, or end the table with `else | -`",
+  )
 }
 
 // The result's name is only there for people to read.

@@ -1,6 +1,6 @@
 // A line of dashes could be an underline, or a row which says that no unlisted case matters.
 
-import shortrule { Row, Table, parse_table, simplify_table }
+import shortrule { ParseError, Row, Table, parse_table, simplify_table }
 
 fn refusal_place(text: Str) -> (Int, Int)? {
   _ = parse_table(text) catch e {
@@ -21,6 +21,10 @@ test "a row of dashes is refused wherever it stands" {
   expect refusal_place("a b c | r\n1 1 1 | 1\n0 0 0 | 0\n  - - - | -  # the rest") == (4, 3)
   expect refusal_place("a b c | r\nelse | 0\n- - - | -") == (3, 1)
   expect refusal_place("- - - | -\na b c | r\nelse | 0") == (1, 1)
+}
+
+test "a row of dashes with no result doesn't take one from the next line" {
+  expect parse_table("a b | r\n- - |\n-") fails ParseError { line: 2, column: 6, .. }
 }
 
 test "a row with anything but a dash in it is still read" {
