@@ -1,7 +1,10 @@
 // If-else chains and switches have short rules, among a vast number of broadest terms that are
 // spare. A test of one fails by running out of time.
 
-import shortrule { Rule, parse_formula, simplify_formula }
+import random { Rng }
+import shortrule {
+  Cell, Form, Formula, Outcome, Row, Rule, Table, parse_formula, simplify_formula, simplify_table,
+}
 
 fn length_of(rule: Rule) -> (Int, Int) { (rule.terms.size, rule.terms.sum(term => term.size)) }
 
@@ -15,4 +18,75 @@ test "a switch of 20 parts is quick as an and-of-ors, with no effort" {
   switch = List.filled_by(20, n => "f{n} and kind == {n}").join(" or ")
   expect length_of(simplify_formula(parse_formula(switch), form: :and_of_ors, effort: 0))
     == (21, 78)
+}
+
+fn toss(edit rng: Rng) -> Bool { rng.below(2) == 0 }
+
+type Layout = as_given | reversed | shuffled
+
+fn joined(edit rng: Rng, layout: Layout, take parts: List<Formula>, is_and: Bool) -> Formula {
+  if layout == :reversed { parts.reverse() }
+  if layout == :shuffled { rng.shuffle(edit parts) }
+  if is_and { :all_of(parts) } else { :any_of(parts) }
+}
+
+fn either_way(edit rng: Rng, name: Text) -> Formula {
+  if toss(edit rng) { :variable(name) } else { :negation(:variable(name)) }
+}
+
+// In either form, a branch's term has its answer, its condition and all the earlier conditions.
+fn length_of_chain(branches: Size) -> (Int, Int) {
+  (branches + 1, branches * (branches + 3) / 2 + branches + 1)
+}
+
+test "a chain is quick, however its branches are negated and ordered" (seed: u32, form: Form) {
+  var rng = random.new(seed), chain = Formula.variable("z")
+  layout = each(Layout.all)
+  branches = 30 + rng.below(10)
+  for n in 0..branches {
+    condition = either_way(edit rng, "s{n}")
+    answer = either_way(edit rng, "a{n}")
+    taken = joined(edit rng, layout, [answer, condition], is_and: true)
+    passed = joined(edit rng, layout, [:negation(condition), chain], is_and: true)
+    chain = joined(edit rng, layout, [taken, passed], is_and: false)
+  }
+
+  rule = simplify_formula(chain, form: form, effort: [0, rng.below(1_000_000)][rng.below(2)])
+  expect length_of(rule) == length_of_chain(branches)
+}
+
+test "a chain's table is quick, whatever its rows give" (seed: u32, form: Form) {
+  var rng = random.new(seed), rows = List<Row>(), passed = List<Cell>()
+  branches = 25 + rng.below(10)
+  (outcome, otherwise) = if toss(edit rng) { (Outcome.yes, Outcome.no) } else { (:no, :yes) }
+  for _ in 0..branches {
+    (taken, skipped) = if toss(edit rng) { (Cell.yes, Cell.no) } else { (:no, :yes) }
+    rows.push(Row { cells: passed + [Cell.all[rng.below(2)], taken], outcome })
+    passed.extend([:either, skipped])
+  }
+
+  rows.push(Row { cells: passed + [Cell.yes], outcome })
+  variables = List.filled_by(2 * branches + 1, n => "v{n}")
+  for edit row in rows { row.cells.grow_to(variables.size, :either) }
+  rng.shuffle(edit rows)
+  rule = simplify_table(Table { variables, rows, otherwise }, form, effort: 0)
+  expect length_of(rule) == length_of_chain(branches)
+}
+
+test "a switch is quick in the other form, however it's written" (seed: u32, form: Form) {
+  var rng = random.new(seed)
+  layout = each(Layout.all)
+  count = 30 + rng.below(10)
+  quote = if toss(edit rng) { "\"" } else { "" }
+  is_negated = each(false, true)
+  is_or = form == :and_of_ors
+  parts = List.filled_by(count, n => {
+    kind = Formula.variable("kind {if is_or { "==" } else { "!=" }} {quote}{n}{quote}")
+    flag = Formula.variable("f{n}")
+    joined(edit rng, layout, [if is_negated { :negation(flag) } else { flag }, kind], is_and: is_or)
+  })
+
+  switch = joined(edit rng, layout, parts, is_and: not is_or)
+  rule = simplify_formula(switch, form: form, effort: [0, rng.below(1_000_000)][rng.below(2)])
+  expect rule.terms.size == count + 1
 }
