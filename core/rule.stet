@@ -131,7 +131,7 @@ pub fn find_rule(
 
   to_cover = goal_of_terms(goal, form)
   proposal = propose(diagram, to_cover, effort)
-  var cover = tighten(edit diagram, to_cover, proposal.terms)
+  var cover = tighten(edit diagram, to_cover, proposal.terms, written)
   if written is some(own) and length(own) < length(cover) {
     sorted = own.map(term => term.sorted())
     prove every at, term in own {

@@ -3,6 +3,7 @@
 
 part proofs/tighten
 
+import ../search/fallback { Fallback }
 import ./diagram { Cases, Diagram, all_cases, no_cases }
 import ./terms {
   Literal, Term, can_replace, covers, fits, has_no_more_than, is_shortest_first, matches, value_in,
@@ -11,8 +12,13 @@ import ./terms {
 // The cases that the terms have to match, and those that they mustn't. The rest don't matter.
 pub data Goal { wanted: Cases, unwanted: Cases }
 
-// Returns the terms with the shortest first.
-pub fn tighten(edit diagram: Diagram, goal: Goal, proposal: [Term]) -> List<Term> {
+// Returns the terms with the shortest first. If the input is a list of terms, `written` has them.
+pub fn tighten(
+  edit diagram: Diagram,
+  goal: Goal,
+  proposal: [Term],
+  written: List<Term>? = none,
+) -> List<Term> {
   proved require is_possible(diagram, goal)
   claim diagram.extends(old diagram)
   claim covers_wanted(diagram, goal, result)
@@ -22,13 +28,19 @@ pub fn tighten(edit diagram: Diagram, goal: Goal, proposal: [Term]) -> List<Term
   claim is_shortest_first(result)
   claim if is_cover(old diagram, goal, proposal) { has_no_more_than(result, proposal) }
 
-  var terms = complete(edit diagram, goal, proposal)
+  var terms = complete(edit diagram, goal, proposal, written)
   terms.sort_by(term => (term.size, term[..]))
   drop_spare_terms(edit diagram, goal, terms)
 }
 
 // Broadens the proposal's valid terms, and adds one for each wanted case that's still left out.
-fn complete(edit diagram: Diagram, goal: Goal, proposal: [Term]) -> List<Term> {
+// If the fallback has a shorter cover before that's done, it starts again from that one.
+fn complete(
+  edit diagram: Diagram,
+  goal: Goal,
+  proposal: [Term],
+  written: List<Term>?,
+) -> List<Term> {
   proved require is_possible(diagram, goal)
   claim diagram.extends(old diagram)
   claim covers_wanted(diagram, goal, result)
@@ -36,6 +48,7 @@ fn complete(edit diagram: Diagram, goal: Goal, proposal: [Term]) -> List<Term> {
   claim if is_cover(old diagram, goal, proposal) { has_no_more_than(result, proposal) }
 
   var terms = List<Term>(), left = goal.wanted, next: Size = 0
+  var fallback = Fallback.new(diagram)
   while left != no_cases {
     invariant diagram.extends(old diagram) and diagram.knows(left)
     invariant every term in terms { is_broadest(old diagram, goal.unwanted, term) }
@@ -50,6 +63,12 @@ fn complete(edit diagram: Diagram, goal: Goal, proposal: [Term]) -> List<Term> {
     }
 
     prove diagram.has(left, diagram.example(left))
+    if next >= proposal.size
+        and fallback.shorter_cover(diagram, goal, written, terms.size) is some(cover) {
+      // allow(may-not-terminate): A whole cover leaves no case out, so it needs no fallback.
+      return complete(edit diagram, goal, cover, none)
+    }
+
     start = if next < proposal.size { proposal[next] } else { term_for(diagram.example(left)) }
     next += 1
     if not can_broaden(edit diagram, goal.unwanted, start) { continue }

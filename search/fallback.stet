@@ -1,0 +1,83 @@
+// Other ways to cover a goal, for when broadening one case after another goes badly. That's quick
+// for a table of rows, but it can wander among terms that turn out to be spare, and an if-else
+// chain of n branches has 2^n of those.
+
+import ../core/diagram { Diagram, no_cases }
+import ../core/terms { Literal, Term }
+import ../core/tighten { Goal }
+import ./budget { Budget, OutOfSteps, steps_per_lookup }
+
+// Both of these count the diagram's work.
+pub type Fallback { began: Size, next_try: Size }
+
+// A try copies the diagram, so the first one waits until about that much work has been done.
+pub fn Fallback.new(diagram: Diagram) -> Fallback {
+  Fallback { began: diagram.work_done, next_try: diagram.nodes.size }
+}
+
+// Returns a whole cover of fewer than `term_count` terms, if one is cheap to get. It's the input's
+// own terms if it has them. Otherwise splitting is tried each time that the caller's work has
+// doubled, with a quarter as much, so neither way is ever much slower than the better one.
+pub fn Fallback.shorter_cover(
+  edit self,
+  diagram: Diagram,
+  goal: Goal,
+  written: List<Term>?,
+  term_count: Size,
+) -> List<Term>? {
+  if written is some(own) {
+    return if own.size < term_count { own.map(term => term.sorted()) } else { none }
+  }
+
+  work = diagram.work_done - @began
+  if work < @next_try { return none }
+  @next_try = 2 * work
+  terms = split_terms(diagram, goal, steps_per_lookup * work / 4) catch OutOfSteps(_) {
+    return none
+  }
+
+  if terms.size < term_count { terms } else { none }
+}
+
+// Returns a cover in which no term is spare, by Minato and Morreale's method.
+fn split_terms(take diagram: Diagram, goal: Goal, steps: Size) -> List<Term> {
+  var budget = Budget.new(steps), terms = List<Term>(), left = goal.wanted
+  while left != no_cases {
+    term = split_term(edit diagram, Goal { ..goal, wanted: left }, edit budget)
+    matched = diagram.of_term(term)
+    left = budget.difference(edit diagram, left, matched)
+    terms.push(term)
+  }
+
+  terms
+}
+
+// Splits the goal by each variable in turn. If changing it would make some wanted cases unwanted,
+// the term gets its literal and goes on with those. Otherwise it does without that variable.
+fn split_term(edit diagram: Diagram, goal: Goal, edit budget: Budget) -> Term {
+  var term = Term(), wanted = goal.wanted, unwanted = goal.unwanted
+  while unwanted != no_cases {
+    budget.spend(steps_per_lookup)
+    variable = min(diagram.nodes[wanted].variable, diagram.nodes[unwanted].variable)
+    good = diagram.split(wanted, variable)
+    bad = diagram.split(unwanted, variable)
+
+    needing_false = budget.intersection(edit diagram, good.if_false, bad.if_true)
+    value = needing_false == no_cases
+    wanted = if value {
+      budget.intersection(edit diagram, good.if_true, bad.if_false)
+    } else {
+      needing_false
+    }
+
+    if wanted != no_cases {
+      term.push(Literal { variable, value })
+      unwanted = bad.side(value)
+    } else {
+      wanted = budget.union(edit diagram, good.if_false, good.if_true)
+      unwanted = budget.union(edit diagram, bad.if_false, bad.if_true)
+    }
+  }
+
+  term
+}
