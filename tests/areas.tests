@@ -1,6 +1,7 @@
 // Long lists of ranges over a few subjects. A test of one fails by running out of time.
 
-import shortrule { parse_formula, simplify_formula }
+import random { Rng }
+import shortrule { Form, parse_formula, simplify_formula }
 
 test "a list of map areas comes back as it was written" {
   areas = List.filled_by(200, n => {
@@ -10,4 +11,40 @@ test "a list of map areas comes back as it was written" {
 
   rule = simplify_formula(parse_formula(areas.join(" or ")), effort: 0)
   expect rule.terms.map(term => term.size) == List.filled(200, 4)
+}
+
+// Returns the two limits of a range, spelled in any way. If `is_inside` is false, they're the two
+// ways to be outside it.
+fn limits(edit rng: Rng, subject: Str, low: Int, high: Int, is_inside: Bool) -> List<Text> {
+  (above, below) = ([">", ">="][rng.below(2)], ["<", "<="][rng.below(2)])
+  (first, second) = if is_inside { (above, below) } else { (below, above) }
+  ["{subject} {first} {low}", "{subject} {second} {high}"]
+}
+
+// No two areas share a value of `x`, so each takes one term, and they overlap in the other
+// subjects.
+fn drawn_areas(edit rng: Rng, count: Size, others: [Str], form: Form) -> Text {
+  is_inside = form == :or_of_ands
+  var areas = List.filled_by(count, n => {
+    var parts = limits(edit rng, "x", 100 * n - 1000, 100 * n - 950, is_inside)
+    for subject in others {
+      low = rng.below(1_000_000)
+      parts.extend(limits(edit rng, subject, low, low + 1 + rng.below(50_000), is_inside))
+    }
+
+    rng.shuffle(edit parts)
+    "({parts.join(if is_inside { " and " } else { " or " })})"
+  })
+
+  rng.shuffle(edit areas)
+  areas.join(if is_inside { " or " } else { " and " })
+}
+
+test "drawn areas are quick, in any order and spelling, and inside another formula" {
+  var rng = random.new(each(0..2))
+  (form, others) = each((Form.or_of_ands, ["y", "z"][..1]), (Form.and_of_ors, ["y", "z"][..]))
+  areas = drawn_areas(edit rng, 150, others, form)
+  formula = parse_formula(each(copy areas, "({areas}) == true"))
+  rule = simplify_formula(formula, form: form, effort: 0)
+  expect rule.terms.map(term => term.size) == List.filled(150, 2 + 2 * others.size)
 }
