@@ -164,6 +164,39 @@ fn Diagram.choose_part(
   answer
 }
 
+// Unlike `intersection`, this adds no nodes, and stops at the first case that's in both sets.
+pub fn Diagram.are_disjoint(edit self, a: Cases, b: Cases) -> Bool {
+  require a < @nodes.size, b < @nodes.size
+  claim @extends(old self)
+  claim result == every case: [Bool] { not (@has(a, case) and @has(b, case)) }
+
+  @are_disjoint_part(a, b, @work_done)
+}
+
+fn Diagram.are_disjoint_part(edit self, a: Cases, b: Cases, start: Size) -> Bool {
+  require a < @nodes.size, b < @nodes.size
+  claim @nodes == old @nodes and @variable_count == old @variable_count
+  claim result == every case: [Bool] { not (@has(a, case) and @has(b, case)) }
+  claim terminates
+  decreases a + b
+
+  if a == no_cases or b == no_cases { return true }
+  if a == all_cases or b == all_cases { return false }
+
+  empty = Choice { test: a, inside: b, outside: no_cases, answer: no_cases }
+  if @cache[hash(a, b, no_cases) % @cache.size] == empty { return true }
+
+  variable = min(@nodes[a].variable, @nodes[b].variable)
+  first = @split(a, variable)
+  second = @split(b, variable)
+
+  // allow(deep-input): Each level is for a later variable.
+  if not @are_disjoint_part(first.if_false, second.if_false, start) { return false }
+  if not @are_disjoint_part(first.if_true, second.if_true, start) { return false }
+  @remember(empty, start)
+  true
+}
+
 // Returns the cases that would be in a set if they were changed to make a literal hold.
 pub fn Diagram.assuming(edit self, set: Cases, literal: Literal) -> Cases {
   require set < @nodes.size, literal.variable < @variable_count

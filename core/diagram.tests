@@ -15,6 +15,16 @@ test "sets combine as bit masks do, and equal sets share a node" (a: u32, b: u32
   expect only_first == set_of(edit diagram, a & ~b)
 }
 
+test "sets are disjoint if their masks are, and finding out adds no nodes" (a: u32, b: u32) {
+  var diagram = Diagram.new(5)
+  others = each(b, b & ~a)
+  first = set_of(edit diagram, a)
+  second = set_of(edit diagram, others)
+  node_count = diagram.nodes.size
+  expect diagram.are_disjoint(first, second) == (a & others == 0)
+  expect diagram.nodes.size == node_count
+}
+
 test "an example is one of its set's cases" (members: u32) {
   var diagram = Diagram.new(5)
   set = set_of(edit diagram, members)

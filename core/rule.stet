@@ -198,7 +198,7 @@ pub fn restore_order(found: Rule, order: Order, variables: [Text]) -> Rule {
 fn goal_of_terms(goal: Goal, form: Form) -> Goal {
   match form {
     :or_of_ands => goal
-    :and_of_ors => Goal { wanted: goal.unwanted, unwanted: goal.wanted }
+    :and_of_ors => Goal { ..goal, wanted: goal.unwanted, unwanted: goal.wanted }
   }
 }
 

@@ -10,7 +10,23 @@ import ./terms {
 }
 
 // The cases that the terms have to match, and those that they mustn't. The rest don't matter.
-pub data Goal { wanted: Cases, unwanted: Cases }
+// Both sets are within `possible`, which has the cases that some values give.
+pub data Goal { wanted: Cases, unwanted: Cases, possible: Cases = all_cases }
+
+// Returns the possible cases that a term matches. One comparison settles others of its subject, so
+// an operation can rule out most of another set long before it gets to the term's own variables.
+pub fn Goal.matched_by(self, edit diagram: Diagram, term: [Literal]) -> Cases {
+  require @possible < diagram.nodes.size
+  claim diagram.extends(old diagram) and diagram.knows(result)
+  claim every case: [Bool] {
+    diagram.has(result, case) == ((old diagram).has(@possible, case) and matches(term, case))
+  }
+
+  claim fits(term, diagram.variable_count)
+
+  matched = diagram.of_term(term)
+  diagram.intersection(matched, @possible)
+}
 
 // Returns the terms with the shortest first. If the input is a list of terms, `written` has them.
 pub fn tighten(
@@ -71,10 +87,10 @@ fn complete(
 
     start = if next < proposal.size { proposal[next] } else { term_for(diagram.example(left)) }
     next += 1
-    if not can_broaden(edit diagram, goal.unwanted, start) { continue }
+    if not can_broaden(edit diagram, goal, start) { continue }
 
     term = broaden(edit diagram, goal.unwanted, start)
-    matched = diagram.of_term(term)
+    matched = goal.matched_by(edit diagram, term)
     left = diagram.difference(left, matched)
     terms.push(term)
   }
@@ -110,7 +126,7 @@ pub fn broaden(edit diagram: Diagram, unwanted: Cases, start: [Literal]) -> Term
       every kept in at..term.size { not is_valid(old diagram, unwanted, term.without(kept)) }
     }
 
-    is_spare = are_disjoint(edit diagram, later, to_exclude[at])
+    is_spare = diagram.are_disjoint(later, to_exclude[at])
     spec shorter = term.without(at)
     prove is_spare == is_valid(before, to_exclude[at], term[at + 1..])
     prove shorter == start[..at] + term[at + 1..]
@@ -155,29 +171,21 @@ fn left_by_prefixes(edit diagram: Diagram, unwanted: Cases, term: [Literal]) -> 
   sets
 }
 
-fn can_broaden(edit diagram: Diagram, unwanted: Cases, term: [Literal]) -> Bool {
-  require unwanted < diagram.nodes.size
+fn can_broaden(edit diagram: Diagram, goal: Goal, term: [Literal]) -> Bool {
+  proved require is_possible(diagram, goal)
   claim diagram.extends(old diagram)
-  claim result == is_usable(old diagram, unwanted, term)
+  claim result == is_usable(old diagram, goal.unwanted, term)
 
   matched = diagram.of_term(term)
   prove if matched != no_cases { diagram.has(matched, diagram.example(matched)) }
-  matched != no_cases and are_disjoint(edit diagram, matched, unwanted)
-}
-
-fn are_disjoint(edit diagram: Diagram, a: Cases, b: Cases) -> Bool {
-  require a < diagram.nodes.size, b < diagram.nodes.size
-  claim diagram.extends(old diagram)
-  claim result == every case: [Bool] { not (diagram.has(a, case) and diagram.has(b, case)) }
-
-  overlap = diagram.intersection(a, b)
-  prove if overlap != no_cases { diagram.has(overlap, diagram.example(overlap)) }
-  overlap == no_cases
+  if matched == no_cases { return false }
+  possible = diagram.intersection(matched, goal.possible)
+  diagram.are_disjoint(possible, goal.unwanted)
 }
 
 // Goes from the last term to the first, and drops each one whose wanted cases the others cover.
 fn drop_spare_terms(edit diagram: Diagram, goal: Goal, terms: [Term]) -> List<Term> {
-  proved require diagram.knows(goal.wanted) and covers_wanted(diagram, goal, terms)
+  proved require is_possible(diagram, goal) and covers_wanted(diagram, goal, terms)
   claim diagram.extends(old diagram)
   claim covers_wanted(old diagram, goal, result)
   claim every term in result { terms.has(term) }
@@ -186,7 +194,7 @@ fn drop_spare_terms(edit diagram: Diagram, goal: Goal, terms: [Term]) -> List<Te
   claim if is_shortest_first(terms) { is_shortest_first(result) }
   claim has_no_more_than(result, terms)
 
-  firsts = first_covered(edit diagram, goal.wanted, terms)
+  firsts = first_covered(edit diagram, goal, terms)
   spec before = diagram
   var last_first = List<Term>(), covered = no_cases
   spec var kept: [Term] = []
@@ -205,7 +213,7 @@ fn drop_spare_terms(edit diagram: Diagram, goal: Goal, terms: [Term]) -> List<Te
     if only_here == no_cases { continue }
 
     prove diagram.has(only_here, diagram.example(only_here))
-    matched = diagram.of_term(term)
+    matched = goal.matched_by(edit diagram, term)
 
     // The cases that don't matter are left out, since the terms can make a far larger set of those.
     covered = diagram.choose(matched, goal.wanted, covered)
@@ -218,29 +226,31 @@ fn drop_spare_terms(edit diagram: Diagram, goal: Goal, terms: [Term]) -> List<Te
 }
 
 // Returns, for each term, the wanted cases that it matches and no earlier term does.
-fn first_covered(edit diagram: Diagram, wanted: Cases, terms: [Term]) -> List<Cases> {
-  require wanted < diagram.nodes.size
+fn first_covered(edit diagram: Diagram, goal: Goal, terms: [Term]) -> List<Cases> {
+  proved require is_possible(diagram, goal)
   claim diagram.extends(old diagram) and result.size == terms.size
   claim every at, set in result {
     diagram.knows(set) and every case: [Bool] {
-      diagram.has(set, case) == ((old diagram).has(wanted, case) and is_first(terms, at, case))
+      diagram.has(set, case) == ((old diagram).has(goal.wanted, case) and is_first(terms, at, case))
     }
   }
 
-  var firsts = List<Cases>(), left = wanted
+  var firsts = List<Cases>(), left = goal.wanted
   for at, term in terms {
     invariant diagram.extends(old diagram) and diagram.knows(left) and firsts.size == at
     invariant every case: [Bool] {
-      diagram.has(left, case) == ((old diagram).has(wanted, case) and not covers(terms[..at], case))
+      diagram.has(left, case)
+        == ((old diagram).has(goal.wanted, case) and not covers(terms[..at], case))
     }
 
     invariant every done, set in firsts {
       diagram.knows(set) and every case: [Bool] {
-        diagram.has(set, case) == ((old diagram).has(wanted, case) and is_first(terms, done, case))
+        diagram.has(set, case)
+          == ((old diagram).has(goal.wanted, case) and is_first(terms, done, case))
       }
     }
 
-    matched = diagram.of_term(term)
+    matched = goal.matched_by(edit diagram, term)
     firsts.push(diagram.intersection(left, matched))
     left = diagram.difference(left, matched)
   }
@@ -251,9 +261,15 @@ fn first_covered(edit diagram: Diagram, wanted: Cases, terms: [Term]) -> List<Ca
 // The claims above are written in terms of these definitions.
 
 pub spec fn is_possible(diagram: Diagram, goal: Goal) -> Bool {
-  diagram.knows(goal.wanted) and diagram.knows(goal.unwanted) and every case: [Bool] {
-    not (diagram.has(goal.wanted, case) and diagram.has(goal.unwanted, case))
-  }
+  diagram.knows(goal.wanted)
+    and diagram.knows(goal.unwanted)
+    and diagram.knows(goal.possible)
+    and every case: [Bool] {
+      is_wanted = diagram.has(goal.wanted, case)
+      is_unwanted = diagram.has(goal.unwanted, case)
+      not (is_wanted and is_unwanted)
+        and if is_wanted or is_unwanted { diagram.has(goal.possible, case) }
+    }
 }
 
 pub spec fn covers_wanted(diagram: Diagram, goal: Goal, terms: [Term]) -> Bool {

@@ -150,7 +150,7 @@ fn goal_of(edit diagram: Diagram, source: Table, order: Order, edit budget: Budg
     only_values_count(source, order.by_variable(order.by_level(case)), case)
   }
 
-  Goal { wanted, unwanted }
+  Goal { wanted, unwanted, possible }
 }
 
 // Returns the case of a set that a full table would list first, whatever the diagram's order is.

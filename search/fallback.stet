@@ -44,7 +44,7 @@ fn split_terms(take diagram: Diagram, goal: Goal, steps: Size) -> List<Term> {
   var budget = Budget.new(steps), terms = List<Term>(), left = goal.wanted
   while left != no_cases {
     term = split_term(edit diagram, Goal { ..goal, wanted: left }, edit budget)
-    matched = diagram.of_term(term)
+    matched = goal.matched_by(edit diagram, term)
     left = budget.difference(edit diagram, left, matched)
     terms.push(term)
   }
