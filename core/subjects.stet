@@ -3,9 +3,11 @@
 part proofs/subjects
 
 import ../search/budget { Budget }
+import ../search/ordering { Subject }
 import ../syntax/names { comparison_in }
 import ./comparison { Comparison, Value, are_alike, is_allowed_by, is_same_kind, sample_values }
 import ./diagram { Cases, Diagram, all_cases, no_cases }
+import ./number { is_less }
 import ./order { Order }
 import ./terms { Literal, Term, matches, value_in }
 
@@ -25,8 +27,28 @@ pub fn subjects_of(variables: [Text]) -> Map<Text, List<Compared>> {
   subjects
 }
 
-pub fn variables_by_subject(variables: [Text]) -> List<List<Size>> {
-  subjects_of(variables).map((_, own) => own.map(each => each.variable))
+// A subject with at most this many limits, such as `x < 5`, has a small diagram in any order.
+const few_limits = 32
+
+// A subject's variables keep their order, unless it's a long scale. Then they're sorted by number,
+// after any nulls and texts, so that the cases within a range are near each other in a diagram.
+pub fn variables_by_subject(variables: [Text]) -> List<Subject> {
+  subjects_of(variables).map((_, own) => {
+    is_long_scale =
+      own.count(each => each.comparison.operator is not :equal | :unequal) > few_limits
+    var sorted = copy own
+    if is_long_scale {
+      sorted.sort_with((a, b) => comes_before(a.comparison.constant, b.comparison.constant))
+    }
+
+    Subject { members: sorted.map(each => each.variable), is_long_scale }
+  })
+}
+
+fn comes_before(a: Value, b: Value) -> Bool {
+  :number(second) = b else return false
+  :number(first) = a else return true
+  is_less(first, second)
 }
 
 // Returns whether the subject of these variables can hold a value.

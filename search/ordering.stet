@@ -8,6 +8,9 @@ import ./budget { steps_per_lookup }
 // A row, or a part of a formula, which uses `size` variables and so draws its members together.
 pub data Group { size: Size, members: List<Size> }
 
+// The comparisons of one subject. It's a long scale if many of them are limits, such as `x < 5`.
+pub data Subject { members: List<Size>, is_long_scale: Bool = false }
+
 // The first guess keeps each subject's comparisons together, and the second lets them go apart.
 pub type Turn = given | guess_by_subject | guess
 
@@ -20,19 +23,23 @@ pub fn Attempt.first(variable_count: Size, input_size: Size) -> Attempt {
   Attempt { order: Order.given(variable_count), steps, turn: :given }
 }
 
-// Returns what to try if this attempt runs out of steps. `subjects` has each one's variables.
-pub fn Attempt.next(self, groups: [Group], subjects: [List<Size>]) -> Attempt {
+// Returns what to try if this attempt runs out of steps.
+pub fn Attempt.next(self, groups: [Group], subjects: [Subject]) -> Attempt {
   claim result.order.variables.size == @order.variables.size
 
   variable_count = @order.variables.size
   if @turn == :guess {
     Attempt { order: Order.given(variable_count), steps: 4 * @steps, turn: :given }
-  } else if @turn == :given and subjects.any(members => members.size > 1) {
+  } else if @turn == :given and subjects.any(subject => subject.members.size > 1) {
     // A group of size 0 is joined ahead of all the others.
-    closest = subjects.map(members => Group { size: 0, members })
+    closest = subjects.map(subject => Group { size: 0, members: subject.members })
+
+    // Long scales take about the square of their length even in this order, which suits them best,
+    // so it would be a waste to take turns with fewer steps.
+    length = subjects.sum(subject => if subject.is_long_scale { subject.members.size } else { 0 })
     Attempt {
       order: gather(variable_count, closest + groups),
-      steps: @steps,
+      steps: max(@steps, 8 * steps_per_lookup * length * length),
       turn: :guess_by_subject,
     }
   } else {

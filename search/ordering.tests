@@ -37,10 +37,17 @@ test "a guess gets as many steps as the given order did, which then gets more" {
 
 test "a subject's comparisons are kept together in one guess, and not in the next" {
   groups = groups_of([[0, 2]])
-  subjects: List<List<Size>> = [[0, 3]]
+  subjects: List<Subject> = [Subject { members: [0, 3] }]
   second = Attempt.first(4, 2).next(groups, subjects)
   third = second.next(groups, subjects)
   expect second.order.variables == [0, 3, 2, 1]
   expect third.order.variables == [0, 2, 1, 3] and third.steps == second.steps
   expect third.next(groups, subjects).turn == :given
+}
+
+test "the guess that keeps a long scale together has enough steps for its square" {
+  scale = Subject { members: List.filled_by(100, n => 99 - n), is_long_scale: true }
+  second = Attempt.first(100, 100).next([], [scale])
+  expect second.order.variables == scale.members
+  expect second.steps >= steps_per_lookup * 100 * 100
 }

@@ -42,6 +42,15 @@ fn switch(parts: Size) -> Text {
   List.filled_by(parts, n => "f{n} and kind == {n}").join(" or ")
 }
 
+fn areas(count: Size) -> Text {
+  parts = List.filled_by(count, n => {
+    (a, b) = (7919 * n % 10007, 31 * n * n % 10007)
+    "x >= {a} and x < {a + 50} and y >= {b} and y < {b + 50}"
+  })
+
+  parts.join(" or ")
+}
+
 fn main() {
   check("21 branches", chain(21, _ => true), :or_of_ands, 22, 274)
   check("40 branches", chain(40, _ => true), :or_of_ands, 41, 901)
@@ -52,4 +61,8 @@ fn main() {
 
   check("a switch of 85 parts", switch(85), :and_of_ors, 86, 338)
   check("a switch of 200 parts", switch(200), :and_of_ors, 201, 798)
+  check("a switch of 20 parts, with no effort", switch(20), :and_of_ors, 21, 78, effort: 0)
+
+  check("200 areas", areas(200), :or_of_ands, 200, 800)
+  check("200 areas, with no effort", areas(200), :or_of_ands, 200, 800, effort: 0)
 }
