@@ -4,6 +4,7 @@
 part proofs/tighten
 
 import ../search/fallback { Fallback }
+import ../search/seed { seed_of }
 import ./diagram { Cases, Diagram, all_cases, no_cases }
 import ./terms {
   Literal, Term, can_replace, covers, fits, has_no_more_than, is_shortest_first, matches, value_in,
@@ -85,7 +86,7 @@ fn complete(
       return complete(edit diagram, goal, cover, none)
     }
 
-    start = if next < proposal.size { proposal[next] } else { term_for(diagram.example(left)) }
+    start = if next < proposal.size { proposal[next] } else { seed_of(diagram, goal, left) }
     next += 1
     if not can_broaden(edit diagram, goal, start) { continue }
 

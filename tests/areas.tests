@@ -48,3 +48,10 @@ test "drawn areas are quick, in any order and spelling, and inside another formu
   rule = simplify_formula(formula, form: form, effort: 0)
   expect rule.terms.map(term => term.size) == List.filled(150, 2 + 2 * others.size)
 }
+
+// Cutting the outside into strips, beside, above and below each area, would take 3n + 1 terms.
+test "the other form of a list of areas is quick, and no longer than strips would be" {
+  var rng = random.new(0)
+  areas = parse_formula(drawn_areas(edit rng, 100, ["y"], :or_of_ands))
+  expect simplify_formula(areas, form: :and_of_ors, effort: 0).terms.size <= 301
+}
