@@ -1,5 +1,5 @@
 // Times the printing of large rules whose subjects can be null or a text, in a built program.
-import shortrule { parse_formula, simplify_formula }
+import shortrule { Form, parse_formula, simplify_formula }
 
 fn pairs(count: Size) -> Text { List.filled_by(count, n => "a{n} and b{n}").join(" or ") }
 
@@ -18,4 +18,31 @@ fn check_largest() {
   if elapsed >= 2s { panic("that took too long") }
 }
 
-fn main() { check_largest() }
+// Finding a rule takes time in proportion to its size, and several times more than printing it.
+fn check_in_proportion(name: Str, part: Str, dont_care: Str) {
+  for form in Form.all {
+    large = if form == :and_of_ors {
+      "{part} or {pairs(14)}"
+    } else {
+      "({part}) and not ({pairs(14)})"
+    }
+
+    start = Clock.monotonic()
+    rule = simplify_formula(parse_formula(large), parse_formula(dont_care), form)
+    found = Clock.monotonic()
+    size = rule.text().size
+    printing = Clock.monotonic() - found
+    Console.print("{name}, as an {form.name}: {size} bytes in {printing}")
+    if printing > found - start { panic("printing took longer than finding the rule") }
+  }
+}
+
+fn main() {
+  check_in_proportion("a settled null", "age == null and b or not age < 18 and (b or c)", "false")
+  check_in_proportion("an unsettled null", "not age < 18 and b or age == null and c", "false")
+  check_in_proportion("two subjects", "not x < 1 and b or not y > 2", "x == null or y == null")
+
+  texts = List.filled_by(100, n => "age == \"t{n}\"").join(" or ")
+  check_in_proportion("many texts", "not age < 18 and b or c", texts)
+  check_largest()
+}

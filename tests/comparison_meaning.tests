@@ -352,26 +352,73 @@ test "a printed rule gives the rule's answer for all values, and shows no irrele
   }
 }
 
-// Returns the texts that the ticket allows for a literal.
-fn spellings_of(literal: Literal, rule: Rule, columns: [Column]) -> List<Text> {
+fn non_numbers_of(subject: Str, columns: [Column]) -> List<Held> {
+  values_of(subject, columns).filter(value => value is not :tenths(_))
+}
+
+// Returns whether a literal has an opposite to print, which differs from it for a null or a text.
+fn is_in_doubt(literal: Literal, rule: Rule, columns: [Column]) -> Bool {
+  column = columns[literal.variable]
+  not literal.value
+    and column.operator is "<" | "<=" | ">" | ">="
+    and column.name.starts_with("{column.subject} ")
+    and not rule.irrelevant().has(with_opposites([column])[1].name)
+    and not non_numbers_of(column.subject, columns).is_empty()
+}
+
+// Returns whether a subject's value makes a literal help its term to decide the rule, or none if
+// the literal isn't about that subject.
+fn helps(literal: Literal, form: Form, columns: [Column], subject: Str, value: Held) -> Bool? {
+  column = columns[literal.variable]
+  if column.subject != subject { return none }
+  is_true = compares(value, column.operator, try column.constant) == literal.value
+  is_true == (form == :or_of_ands)
+}
+
+// Each null or text is settled by another comparison in the term, or by one other term.
+fn is_settled(term: [Literal], subject: Str, rule: Rule, columns: [Column]) -> Bool {
+  non_numbers_of(subject, columns).all(value => {
+    is_settled_within = term.any(each => {
+      not is_in_doubt(each, rule, columns)
+        and helps(each, rule.form, columns, subject, value) == false
+    })
+
+    is_settled_within or rule.terms.any(other => other.all(each => {
+      not is_in_doubt(each, rule, columns)
+        and (helps(each, rule.form, columns, subject, value) else term.has(each))
+    }))
+  })
+}
+
+// Returns the text that README.md gives for a term's literal.
+fn spelling_of(literal: Literal, term: [Literal], rule: Rule, columns: [Column]) -> Text {
   column = columns[literal.variable]
   if column.constant is none {
-    return [if literal.value { column.name } else { "not {column.name}" }]
+    return if literal.value { column.name } else { "not {column.name}" }
   }
 
   if not column.name.starts_with("{column.subject} ") {
-    return [if literal.value { "`{column.name}`" } else { "not `{column.name}`" }]
+    return if literal.value { "`{column.name}`" } else { "not `{column.name}`" }
   }
 
-  if literal.value { return [column.name] }
+  if literal.value { return column.name }
   opposite = with_opposites([column])[1].name
-  kept = "not ({column.name})"
-  if rule.irrelevant().has(opposite) { return [kept] }
-  is_exact = column.operator is "==" | "!="
-    or values_of(column.subject, columns).all(value => value is :tenths(_))
+  keeps_not = rule.irrelevant().has(opposite)
+    or is_in_doubt(literal, rule, columns) and not is_settled(term, column.subject, rule, columns)
+  if keeps_not { "not ({column.name})" } else { opposite }
+}
 
-  // Where both are allowed, the test above finds an opposite that changes an answer.
-  if is_exact { [opposite] } else { [opposite, kept] }
+fn expect_spellings(rule: Rule, columns: [Column]) {
+  (outer, inner) = if rule.form == :or_of_ands { (" or ", " and ") } else { (" and ", " or ") }
+  parts = rule.text().split_text(outer).map(part => copy part)
+  for at, term in rule.terms {
+    part = parts[at]
+    bare = if term.size > 1 and parts.size > 1 { part[1..part.size - 1] } else { part[..] }
+    printed = bare.split_text(inner).list()
+    for place, literal in term {
+      expect printed[place] == spelling_of(literal, term, rule, columns)
+    }
+  }
 }
 
 test "each literal prints in its place, and keeps a `not` only for a reason" (
@@ -381,16 +428,25 @@ test "each literal prints in its place, and keeps a `not` only for a reason" (
   var rng = random.new(seed)
   columns = random_columns(edit rng)
   names = columns.map(column => column.name)
-  rule =
-    shortrule.simplify_formula(with_names(random_formula(edit rng, names, 4), names), form: form)
-  (outer, inner) = if form == :or_of_ands { (" or ", " and ") } else { (" and ", " or ") }
-  parts = rule.text().split_text(outer).map(part => copy part)
-  for at, term in rule.terms {
-    part = parts[at]
-    bare = if term.size > 1 and parts.size > 1 { part[1..part.size - 1] } else { part[..] }
-    printed = bare.split_text(inner).list()
-    for place, literal in term {
-      expect spellings_of(literal, rule, columns).has(printed[place])
-    }
-  }
+  formula = with_names(random_formula(edit rng, names, 4), names)
+  expect_spellings(shortrule.simplify_formula(formula, form: form), columns)
+}
+
+test "so does each literal of a long rule, whose terms can settle each other's nulls" (
+  seed: u32,
+  form: Form,
+) {
+  var rng = random.new(seed)
+  var columns: List<Column> = [
+    Column { name: "x < 0.5", subject: "x", operator: "<", constant: :tenths(5) },
+    Column { name: "x == null", subject: "x", operator: "==", constant: :null },
+    Column { name: "x", subject: "x" },
+    Column { name: "y", subject: "y" },
+  ]
+
+  for _ in 0..4 { columns.push_unique(random_column(edit rng)) }
+  rng.shuffle(edit columns)
+  rows = possible_cases(columns).map(case => row_for(case, rng.below(2) == 0))
+  source = Table { variables: columns.map(column => column.name), rows }
+  expect_spellings(shortrule.simplify_table(source, form, effort: 0), columns)
 }
