@@ -77,7 +77,7 @@ fn simplify_in_order(
   relevant = budget.difference(edit diagram, possible, ignored)
   wanted = budget.intersection(edit diagram, relevant, true_cases)
   unwanted = budget.difference(edit diagram, relevant, true_cases)
-  goal = Goal { wanted, unwanted, possible }
+  goal = Goal { wanted, unwanted, bound: attempt.bound_for(possible) }
   spec before = diagram
   written = written_terms(formula, form, names)
   found = find_rule(diagram, goal, written, names, form, effort)

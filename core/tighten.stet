@@ -11,22 +11,22 @@ import ./terms {
 }
 
 // The cases that the terms have to match, and those that they mustn't. The rest don't matter.
-// Both sets are within `possible`, which has the cases that some values give.
-pub data Goal { wanted: Cases, unwanted: Cases, possible: Cases = all_cases }
+// Both sets are within `bound`, which may leave out the cases that no values give.
+pub data Goal { wanted: Cases, unwanted: Cases, bound: Cases = all_cases }
 
-// Returns the possible cases that a term matches. One comparison settles others of its subject, so
+// Returns the cases within the bound that a term matches. One limit settles others on its scale, so
 // an operation can rule out most of another set long before it gets to the term's own variables.
 pub fn Goal.matched_by(self, edit diagram: Diagram, term: [Literal]) -> Cases {
-  require @possible < diagram.nodes.size
+  require @bound < diagram.nodes.size
   claim diagram.extends(old diagram) and diagram.knows(result)
   claim every case: [Bool] {
-    diagram.has(result, case) == ((old diagram).has(@possible, case) and matches(term, case))
+    diagram.has(result, case) == ((old diagram).has(@bound, case) and matches(term, case))
   }
 
   claim fits(term, diagram.variable_count)
 
   matched = diagram.of_term(term)
-  diagram.intersection(matched, @possible)
+  diagram.intersection(matched, @bound)
 }
 
 // Returns the terms with the shortest first. If the input is a list of terms, `written` has them.
@@ -180,8 +180,8 @@ fn can_broaden(edit diagram: Diagram, goal: Goal, term: [Literal]) -> Bool {
   matched = diagram.of_term(term)
   prove if matched != no_cases { diagram.has(matched, diagram.example(matched)) }
   if matched == no_cases { return false }
-  possible = diagram.intersection(matched, goal.possible)
-  diagram.are_disjoint(possible, goal.unwanted)
+  bounded = diagram.intersection(matched, goal.bound)
+  diagram.are_disjoint(bounded, goal.unwanted)
 }
 
 // Goes from the last term to the first, and drops each one whose wanted cases the others cover.
@@ -264,12 +264,12 @@ fn first_covered(edit diagram: Diagram, goal: Goal, terms: [Term]) -> List<Cases
 pub spec fn is_possible(diagram: Diagram, goal: Goal) -> Bool {
   diagram.knows(goal.wanted)
     and diagram.knows(goal.unwanted)
-    and diagram.knows(goal.possible)
+    and diagram.knows(goal.bound)
     and every case: [Bool] {
       is_wanted = diagram.has(goal.wanted, case)
       is_unwanted = diagram.has(goal.unwanted, case)
       not (is_wanted and is_unwanted)
-        and if is_wanted or is_unwanted { diagram.has(goal.possible, case) }
+        and if is_wanted or is_unwanted { diagram.has(goal.bound, case) }
     }
 }
 

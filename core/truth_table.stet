@@ -90,7 +90,7 @@ fn simplify_in_order(source: Table, attempt: Attempt, form: Form, effort: Size) 
 
   order = attempt.order
   var diagram = Diagram.new(source.variables.size), budget = Budget.new(attempt.steps)
-  goal = goal_of(edit diagram, source, order, edit budget)
+  goal = goal_of(edit diagram, source, attempt, edit budget)
   spec before = diagram
   names = order.variables.map(variable => source.variables[variable])
   written = written_terms(source, order, form)
@@ -109,18 +109,19 @@ fn simplify_in_order(source: Table, attempt: Attempt, form: Form, effort: Size) 
 }
 
 // Returns the cases that the table gives as true and as false, unless it has to be refused.
-fn goal_of(edit diagram: Diagram, source: Table, order: Order, edit budget: Budget) -> Goal {
-  proved require is_well_formed(source) and order.variables.size == source.variables.size
+fn goal_of(edit diagram: Diagram, source: Table, attempt: Attempt, edit budget: Budget) -> Goal {
+  proved require is_well_formed(source) and attempt.order.variables.size == source.variables.size
   proved require diagram.variable_count == source.variables.size
   claim diagram.extends(old diagram)
   claim if fails TableError(problem) { is_real(source, problem) and not is_acceptable(source) }
   claim if succeeds { is_acceptable(source) and is_possible(diagram, result) }
   claim if succeeds {
     every case: [Bool] {
-      required_by(diagram, result, case) == required(source, order.by_variable(case))
+      required_by(diagram, result, case) == required(source, attempt.order.by_variable(case))
     }
   }
 
+  order = attempt.order
   possible = possible_cases(edit diagram, source.variables, order, edit budget)
   var wanted = cases_given_as(edit diagram, source.rows, :yes, possible, order, edit budget)
   var unwanted = cases_given_as(edit diagram, source.rows, :no, possible, order, edit budget)
@@ -150,7 +151,7 @@ fn goal_of(edit diagram: Diagram, source: Table, order: Order, edit budget: Budg
     only_values_count(source, order.by_variable(order.by_level(case)), case)
   }
 
-  Goal { wanted, unwanted, possible }
+  Goal { wanted, unwanted, bound: attempt.bound_for(possible) }
 }
 
 // Returns the case of a set that a full table would list first, whatever the diagram's order is.

@@ -2,6 +2,7 @@
 // together are near each other, and any guess at which those are can be wrong. So the given order
 // and guessed ones take turns, with more steps each time, until one of them builds the diagram.
 
+import ../core/diagram { Cases, all_cases }
 import ../core/order { Order }
 import ./budget { steps_per_lookup }
 
@@ -15,7 +16,7 @@ pub data Subject { members: List<Size>, is_long_scale: Bool = false }
 pub type Turn = given | guess_by_subject | guess
 
 // A try at building a diagram, which may take this many steps.
-pub data Attempt { order: Order, steps: Size, turn: Turn }
+pub data Attempt { order: Order, steps: Size, turn: Turn, has_long_scales: Bool = false }
 
 // It has enough steps for a diagram that's about as large as its input.
 pub fn Attempt.first(variable_count: Size, input_size: Size) -> Attempt {
@@ -41,10 +42,17 @@ pub fn Attempt.next(self, groups: [Group], subjects: [Subject]) -> Attempt {
       order: gather(variable_count, closest + groups),
       steps: max(@steps, 8 * steps_per_lookup * length * length),
       turn: :guess_by_subject,
+      has_long_scales: length > 0,
     }
   } else {
     Attempt { order: gather(variable_count, groups), steps: @steps, turn: :guess }
   }
+}
+
+// Returns a set that has all of the possible cases, for a goal. Keeping terms within just those
+// saves passes over a long scale that's in order, and only adds work anywhere else.
+pub fn Attempt.bound_for(self, possible: Cases) -> Cases {
+  if @has_long_scales { possible } else { all_cases }
 }
 
 // Each variable starts in a run of its own. Each group then joins its members' runs end to end.

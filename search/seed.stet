@@ -7,17 +7,17 @@ import ../core/terms { Literal, Term }
 import ../core/tighten { Goal }
 
 // Returns the term for one of the wanted cases that are left. A variable that it's free to choose
-// is false, unless true leaves a subject's value open for longer, which on a scale means higher.
+// is false, unless true leaves the goal's bound open for longer, which on a scale means higher.
 pub fn seed_of(diagram: Diagram, goal: Goal, left: Cases) -> Term {
-  var term = Term(), rest = left, possible = goal.possible
+  var term = Term(), rest = left, bound = goal.bound
   for variable in 0..diagram.variable_count {
     node = diagram.split(rest, variable)
-    sides = diagram.split(possible, variable)
+    sides = diagram.split(bound, variable)
     value = node.if_false == no_cases
       or node.if_true != no_cases and forks_sooner(diagram, sides.if_true, sides.if_false)
     term.push(Literal { variable, value })
     rest = node.side(value)
-    possible = sides.side(value)
+    bound = sides.side(value)
   }
 
   term

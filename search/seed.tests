@@ -19,6 +19,6 @@ test "on a scale, the seed is the highest case that's left" {
     if x <= highest { left = possible }
   }
 
-  goal = Goal { wanted: left, unwanted: no_cases, possible }
+  goal = Goal { wanted: left, unwanted: no_cases, bound: possible }
   expect seed_of(diagram, goal, left) == answers[highest]
 }
