@@ -39,45 +39,44 @@ pub fn Fallback.shorter_cover(
   if terms.size < term_count { terms } else { none }
 }
 
-// Returns a cover in which no term is spare, by Minato and Morreale's method.
+// Returns a cover in which no term is spare, by Minato and Morreale's method. It first covers the
+// cases that need the earliest variable. The rest can do without it, so its two sides are merged.
 fn split_terms(take diagram: Diagram, goal: Goal, steps: Size) -> List<Term> {
-  var budget = Budget.new(steps), terms = List<Term>(), left = goal.wanted
-  while left != no_cases {
-    term = split_term(edit diagram, Goal { ..goal, wanted: left }, edit budget)
-    matched = goal.matched_by(edit diagram, term)
-    left = budget.difference(edit diagram, left, matched)
+  var budget = Budget.new(steps), terms = List<Term>(), left = goal
+  while left.wanted != no_cases {
+    var term = Term(), part = left
+    while part.unwanted != no_cases {
+      if narrow(edit diagram, edit part, edit budget) is some(literal) { term.push(literal) }
+      if term.is_empty() { left = part }
+    }
+
+    matched = diagram.of_term(term)
+    left.wanted = budget.difference(edit diagram, left.wanted, matched)
     terms.push(term)
   }
 
   terms
 }
 
-// Splits the goal by each variable in turn. If changing it would make some wanted cases unwanted,
-// the term gets its literal and goes on with those. Otherwise it does without that variable.
-fn split_term(edit diagram: Diagram, goal: Goal, edit budget: Budget) -> Term {
-  var term = Term(), wanted = goal.wanted, unwanted = goal.unwanted
-  while unwanted != no_cases {
-    budget.spend(steps_per_lookup)
-    variable = min(diagram.nodes[wanted].variable, diagram.nodes[unwanted].variable)
-    good = diagram.split(wanted, variable)
-    bad = diagram.split(unwanted, variable)
-
-    needing_false = budget.intersection(edit diagram, good.if_false, bad.if_true)
-    value = needing_false == no_cases
-    wanted = if value {
-      budget.intersection(edit diagram, good.if_true, bad.if_false)
-    } else {
-      needing_false
-    }
-
-    if wanted != no_cases {
-      term.push(Literal { variable, value })
-      unwanted = bad.side(value)
-    } else {
-      wanted = budget.union(edit diagram, good.if_false, good.if_true)
-      unwanted = budget.union(edit diagram, bad.if_false, bad.if_true)
+// Takes the first variable out of a goal. If changing it would make some wanted cases unwanted, it
+// keeps just those that need one literal, and returns that.
+fn narrow(edit diagram: Diagram, edit goal: Goal, edit budget: Budget) -> Literal? {
+  budget.spend(steps_per_lookup)
+  variable = min(diagram.nodes[goal.wanted].variable, diagram.nodes[goal.unwanted].variable)
+  good = diagram.split(goal.wanted, variable)
+  bad = diagram.split(goal.unwanted, variable)
+  for value in [false, true] {
+    needing = budget.intersection(edit diagram, good.side(value), bad.side(not value))
+    if needing != no_cases {
+      goal = Goal { wanted: needing, unwanted: bad.side(value) }
+      return Literal { variable, value }
     }
   }
 
-  term
+  goal = Goal {
+    wanted: budget.union(edit diagram, good.if_false, good.if_true),
+    unwanted: budget.union(edit diagram, bad.if_false, bad.if_true),
+  }
+
+  none
 }
