@@ -90,3 +90,10 @@ test "a switch is quick in the other form, however it's written" (seed: u32, for
   rule = simplify_formula(switch, form: form, effort: [0, rng.below(1_000_000)][rng.below(2)])
   expect rule.terms.size == count + 1
 }
+
+test "a switch is quick if its default names each case again" {
+  cases = List.filled_by(150, n => "f{n} and kind == {n}").join(" or ")
+  others = List.filled_by(150, n => "kind != {n}").join(" and ")
+  formula = parse_formula("{cases} or {others} and z")
+  expect length_of(simplify_formula(formula, form: each(Form.all), effort: 0)) == (151, 451)
+}
