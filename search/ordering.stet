@@ -10,9 +10,10 @@ import ./budget { steps_per_lookup }
 pub data Group { size: Size, members: List<Size> }
 
 // The comparisons of one subject. It's a long scale if many of them are limits, such as `x < 5`.
-pub data Subject { members: List<Size>, is_long_scale: Bool = false }
+// If many of them aren't, `twins` has those that settle each other, such as `x == 5` and `x != 5`.
+pub data Subject { members: List<Size>, is_long_scale: Bool = false, twins: List<List<Size>> = [] }
 
-// The first guess keeps each subject's comparisons together, and the second lets them go apart.
+// The first guess keeps each subject's comparisons together, and the second only its twins.
 pub type Turn = given | guess_by_subject | guess
 
 // A try at building a diagram, which may take this many steps.
@@ -45,7 +46,8 @@ pub fn Attempt.next(self, groups: [Group], subjects: [Subject]) -> Attempt {
       has_long_scales: length > 0,
     }
   } else {
-    Attempt { order: gather(variable_count, groups), steps: @steps, turn: :guess }
+    twins = subjects.flat_map(subject => subject.twins.map(members => Group { size: 0, members }))
+    Attempt { order: gather(variable_count, twins + groups), steps: @steps, turn: :guess }
   }
 }
 
