@@ -181,6 +181,7 @@ fn Diagram.are_disjoint_part(edit self, a: Cases, b: Cases, start: Size) -> Bool
   decreases a + b
 
   if a == no_cases or b == no_cases { return true }
+  prove @has(a, @example(a)) and @has(b, @example(b))
   if a == all_cases or b == all_cases { return false }
 
   empty = Choice { test: a, inside: b, outside: no_cases, answer: no_cases }
@@ -189,6 +190,7 @@ fn Diagram.are_disjoint_part(edit self, a: Cases, b: Cases, start: Size) -> Bool
   variable = min(@nodes[a].variable, @nodes[b].variable)
   first = @split(a, variable)
   second = @split(b, variable)
+  proof sides_overlap_within(self, a, b, variable, first, second)
 
   // allow(deep-input): Each level is for a later variable.
   if not @are_disjoint_part(first.if_false, second.if_false, start) { return false }
@@ -417,6 +419,27 @@ proof fn ignores_earlier(
   require variable < nodes[set].variable, variable < case.size
   claim leads_to_true(nodes, set, case.with_item_at(variable, value))
     == leads_to_true(nodes, set, case)
+}
+
+// A case that's in the same side of two sets is in both sets, once it has that side's value.
+proof fn sides_overlap_within(
+  diagram: Diagram,
+  a: Cases,
+  b: Cases,
+  variable: Size,
+  first: Node,
+  second: Node,
+) {
+  require diagram.is_split(a, variable, first), diagram.is_split(b, variable, second)
+  claim every case: [Bool], value: Bool {
+    if diagram.has(first.side(value), case) and diagram.has(second.side(value), case) {
+      any both: [Bool] { diagram.has(a, both) and diagram.has(b, both) }
+    }
+  } by {
+    ignores_variable(diagram, first.side(value), case, variable, value)
+    ignores_variable(diagram, second.side(value), case, variable, value)
+    prove diagram.has(a, with_value(case, variable, value)) == diagram.has(first.side(value), case)
+  }
 }
 
 // A set doesn't depend on any variable before its top one.

@@ -76,7 +76,10 @@ proof fn rival_is_no_shorter(
   require agree(form, rival, case => required_by(diagram, goal, case))
   claim not is_shorter(rival, shortest)
 
-  spec cover = rival.map(term => if form == :or_of_ands { term } else { negated(term) })
+  spec cover = rival.map(term => {
+    term.map(literal => Literal { ..literal, value: literal.value == (form == :or_of_ands) })
+  })
+
   prove is_turned(form, goal, to_cover, cover, rival)
   prove every case: [Bool] {
     covers(cover, case) == (answer(form, rival, case) == (form == :or_of_ands))
