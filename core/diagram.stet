@@ -437,8 +437,9 @@ proof fn sides_overlap_within(
     }
   } by {
     ignores_variable(diagram, first.side(value), case, variable, value)
+
+    // The changed case stays in the second side for the same reason.
     ignores_variable(diagram, second.side(value), case, variable, value)
-    prove diagram.has(a, with_value(case, variable, value)) == diagram.has(first.side(value), case)
   }
 }
 
