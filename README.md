@@ -159,20 +159,33 @@ For an and-of-ors, swap "and" with "or", and true with false.
 | An or of 2,000 pairs | 5 s, and 1.8 GB | no, though it finds that rule |
 | An or of 100 bands of one number, or of 200 codes | 0.2 s | the codes are |
 | An or of 2,000 codes of one subject | 10 s, and 1 GB | no, though it finds that rule |
+| An if-else chain of 40 branches, or of 300 | 0.4 s, or 1 s | no, though it finds the shortest |
+| A switch of 200 cases on one subject, as an and-of-ors | 1 s | no |
+| An or of 200 map areas, each a range of `x` and a range of `y` | 2 s | no, though it finds that rule |
+| The same, as an and-of-ors (600 terms) | 5 s | no |
+| An or of 400 such areas | 9 s, and 1 GB | no, though it finds that rule |
 
 `effort` only limits the search, so run untrusted input under limits of your own.
 - The answer can be huge. "An odd number of these 30" needs 2^29 terms.
 - Cases are kept in a decision diagram, which is only small if variables that belong together are
   near each other in it. Two orders take turns until one has built it: yours, and one that brings
   together the variables of each row or part of a formula, starting with small ones whose variables
-  are rare. If a subject has several comparisons, a third order keeps those together. Your own order
-  is still the one in `variables`, `holds` and errors.
+  are rare. If a subject has several comparisons, a third order keeps those together, and sorts
+  them by number if more than 32 are limits such as `x < 5`. Your own order is still the one in
+  `variables`, `holds` and errors.
 - So an input can still be slow if each of its variables belongs with several others, in a web that
   no order untangles. A table in which each of 30 yes-or-no roles has 4 of 30 resources, chosen at
   random, takes over 15 s and gigabytes.
+- **Comparisons of one subject tie their terms together, even if none is written twice,** since the
+  answer to one can settle another. So limits that are spread over many subjects make such a web. An
+  or of 40 terms, each with limits on three of 20 subjects, takes 17 s and 3.3 GB, and under 0.1 s
+  with plain names in place of its comparisons. Term i, from 0 to 39, is `s{i % 20} > {i} and
+  s{(3 * i + i / 20 + 5) % 20} < {100 - i} and s{(7 * i + 3 * (i / 20) + 11) % 20} > {50 + i}`.
 - Checking a rule can take a pass over that diagram for each of its literals, so with thousands of
   variables, time and memory can grow with the square of their number. So can the work of finding
-  which answers to comparisons are possible.
+  which answers to comparisons are possible. With hundreds of ranges on two or more subjects, time
+  can grow with the cube, above all in the form that they weren't written in. 400 areas as an
+  and-of-ors take over 25 s and gigabytes.
 - Each variable takes stack space, and so does each level of a `Formula` that you build yourself. A
   native program handles 100,000 of either, but 200,000 variables or a million levels can panic.
 
@@ -216,13 +229,15 @@ These are only tested:
 - What text means. Drawn formulas, in every spelling and with tokens out of place, are compared with
   a separate, slow reading of the operators above. Drawn tables are written out and read back, and
   rows with words lost, repeated or moved are compared with a reading of each line by itself.
-  Errors' places and messages rest on examples.
+  Lines of dashes and other strokes are put into drawn tables, and mustn't change them. Errors'
+  places and messages rest on examples.
 - Which comparison a name reads as, and what it answers for a value, including how numbers are
   ordered and which values are of one kind. Those rest on examples, on drawn numbers, and on drawn
   formulas and tables that are compared with a slow model, which tries a grid of values.
 - Printing. Drawn rules and names are read back, and errors rest on examples. The text of drawn
   rules with comparisons is tried on the grid of values, and its operators are compared with the
-  slow model's. That the opposite is printed where a null or a text is settled rests on examples.
+  slow model's, also where a null or a text is settled. Large rules with nulls and texts have to
+  print in less time than it took to find them.
 - That the search finishes, so that `is_shortest` is ever true. It does on every table of three
   variables, random ones of five and six, and formulas of fifteen in three parts, all of which are
   also compared with an exhaustive search.
@@ -233,8 +248,8 @@ These are only tested:
 - That a refusal shows the first bad case, and that the diagram's order doesn't change which that
   is, on drawn tables.
 - Time and memory. Drawn inputs limit the steps that it takes to combine two sets of cases, to merge
-  cases within an effort, and to check a rule. Drawn terms over shuffled variables have to finish
-  within a test's time limit.
+  cases within an effort, and to check a rule. Drawn terms over shuffled variables, if-else chains,
+  switches and lists of areas have to finish within a test's time limit.
 - That the other calls end and don't panic. Indexes and sums that aren't proved safe are checked at
   run time.
 
@@ -243,6 +258,7 @@ These are only tested:
 ## Where things are
 shortrule.stet is the interface, and has the claims about its calls. search/ proposes terms, and
 proves that a search which finishes has overlooked nothing shorter. core/tighten.stet then makes
-those terms right. core/subjects.stet finds the possible cases, and core/asking.stet turns real
-values into a case. search/ordering.stet chooses the diagram's order, and syntax/ reads and writes
-text. Lemmas are in core/proofs/ and search/proofs/.
+those terms right, and gets any that are missing from search/seed.stet or search/fallback.stet.
+core/subjects.stet finds the possible cases, and core/asking.stet turns real values into a case.
+search/ordering.stet chooses the diagram's order, and syntax/ reads and writes text. Lemmas are in
+core/proofs/ and search/proofs/.

@@ -15,9 +15,8 @@ pub type Opposites {
   // For each subject, samples of the nulls and texts that it can hold.
   non_numbers: Map<Text, List<Value>>,
 
-  // A term decides the rule's answer when all of its literals are met. This has the subjects of the
-  // inexact literals, and for each null or text of one, the rule's literals that it meets, in
-  // order.
+  // A term decides the rule's answer when all of its literals are met. For each subject that has an
+  // inexact literal, this has the rule's literals that each of its nulls and texts meets.
   met: Map<Text, List<Term>> = Map(),
 
   // The terms whose meaning no opposite can change, so that others can rely on them, in order.
