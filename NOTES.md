@@ -4,34 +4,31 @@
 None.
 
 ## Rules that must always hold
-A combination of answers that no values can give isn't a case, in any of these.
-1. My new rule gives the same answer as my formula or table, in every case that matters.
-2. I can't drop a term from it without changing a case that matters.
-3. I can't drop a variable from one of its terms without changing a case that matters.
-4. If I give a case as both true and false, I'm refused and shown such a case. A table that's
-   well formed, complete and free of contradictions is never refused.
-5. A variable that's listed as irrelevant never affects my new rule, and every variable that the
-   rule doesn't use is listed.
-6. If I'm told that my rule is the shortest, no rule of that form is shorter.
-7. My rule's variables are my table's columns, or the names in my formulas, once each and in order
+A combination of answers that no values can give isn't a case, in any of these. So I never have to
+say that it doesn't matter: it never keeps a term or a variable in my rule, or gets my table refused.
+1. For any values that my subjects can hold, my rule gives the same answer as my formula or table,
+   unless I said that the case doesn't matter. So does its printed text, which can be read as a
+   formula.
+2. I can't drop a term from my rule, or a variable from one of its terms, without changing a case
+   that matters.
+3. If I give a case as both true and false, I'm refused and shown such a case. A table that's well
+   formed, complete and free of contradictions is never refused.
+4. A variable that's listed as irrelevant never affects my rule, and every variable that the rule
+   doesn't use is listed.
+5. If I'm told that my rule is the shortest, no rule of that form and those variables is shorter.
+6. My rule's variables are my table's columns, or the names in my formulas, once each and in order
    of first appearance. A comparison is one name.
-8. My rule's terms come shortest first.
-9. The text of my formula or table means what README.md says, or else it's refused.
-10. If my input is already a list of terms in the form that I ask for, my rule is never longer than
-    it.
-11. The same input and effort always give the same rule, also when I give no effort.
-12. For any values that my subjects can hold, my rule gives the same answer as my formula or table,
-    unless I said that the case doesn't matter.
-13. I never have to say that an impossible combination doesn't matter: none keeps a term or a
-    variable in my rule, or gets my table refused.
-14. Asking with real values fails, without a panic, just when a value that the terms use is missing
+7. My rule's terms come shortest first.
+8. The text of my formula or table means what README.md says, or else it's refused, as a row of
+   nothing but dashes is.
+9. If my input is already a list of terms in the form that I ask for, my rule is never longer than
+   it.
+10. The same input and effort always give the same rule, also when I give no effort.
+11. Asking with real values fails, without a panic, just when a value that the terms use is missing
     or a subject is given one that it can't hold. The error names the first such subject or variable.
-15. My printed rule can be read as a formula, and rule 12 holds for that text too.
-16. Printing an opposite operator changes only the text. My rule's variables, terms and irrelevant
-    variables stay the same, and so does whether it's known to be shortest.
-17. A negated comparison keeps its `not` where a null or a text could change the answer. It also
-    keeps it where that case doesn't matter, or where only several terms together settle it.
-18. A row of nothing but dashes in my table's text is refused.
+12. A negated comparison prints with the opposite operator, unless it prints in backticks, that
+    opposite is listed as irrelevant, or a null or a text could change the answer. It keeps its `not`
+    even where that case doesn't matter, or where only several terms together settle it.
 
 ## Other rules that a user would notice
 - A variable that's only in the `dont_care` formula is one of the rule's variables, and the rule may
@@ -45,9 +42,6 @@ A combination of answers that no values can give isn't a case, in any of these.
   parentheses around it isn't.
 - In the order of errors, a subject comes at its first comparison, even if the terms only use a
   later one.
-- A negated comparison prints with the opposite operator. It keeps its `not` if it prints in
-  backticks, if that opposite is listed as irrelevant, or if a null or a text could change the
-  answer.
 - A subject is never in backticks of its own, so `` `age` > 18 `` is refused.
 - A number can't run into a word, so `n > 1and a` is refused. `007` equals `7`, and `-0` equals `0`.
 - A text in a comparison has neither an LF nor a CR. Texts are equal if their bytes are.
