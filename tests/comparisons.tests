@@ -70,6 +70,16 @@ test "two spellings of a comparison are two variables with one answer" {
   expect rule.variables == ["n>1", "n > 1"] and rule.text() == "false"
 }
 
+test "null in another case makes another variable with the same answer" {
+  rule = simplify_formula(parse_formula("a == NULL and not a == null"))
+  expect rule.variables == ["a == NULL", "a == null"] and rule.text() == "false"
+}
+
+test "a rule is the shortest among the comparisons that were written" {
+  rule = simplify_formula(parse_formula("age == 18 or age > 18"))
+  expect rule.text() == "age == 18 or age > 18" and rule.is_shortest
+}
+
 // Returns a table's rule, or the reason that it's refused.
 fn outcome_of(lines: [Text], form: Form = :or_of_ands) -> Text {
   source = parse_table(lines.join("\n"))

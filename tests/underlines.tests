@@ -23,6 +23,14 @@ test "a row of dashes is refused wherever it stands" {
   expect refusal_place("- - - | -\na b c | r\nelse | 0") == (1, 1)
 }
 
+test "a table with no variables needs `else` to say that its one case doesn't matter" {
+  expect refusal_place("| r\n| -") == (2, 1)
+
+  source = parse_table("| r\nelse | -")
+  expect simplify_table(source).text() == "false"
+  expect simplify_table(source, :and_of_ors).text() == "true"
+}
+
 test "a row of dashes with no result doesn't take one from the next line" {
   expect parse_table("a b | r\n- - |\n-") fails ParseError { line: 2, column: 6, .. }
 }
