@@ -13,7 +13,7 @@ import ./terms {
   literal_count, matches, value_in,
 }
 import ./tighten {
-  Goal, covers_wanted, is_broadest, is_cover, is_needed, is_possible, is_valid, tighten,
+  Goal, covers_wanted, is_broadest, is_cover, is_needed, is_consistent, is_valid, tighten,
 }
 
 pub type Form = or_of_ands | and_of_ors
@@ -117,7 +117,7 @@ pub fn find_rule(
   form: Form,
   effort: Size,
 ) -> Rule {
-  proved require is_possible(diagram, goal) and diagram.variable_count == variables.size
+  proved require is_consistent(diagram, goal) and diagram.variable_count == variables.size
   claim result.variables == variables and result.form == form
   claim result.agrees_with(case => required_by(old diagram, goal, case))
   claim result.has_nothing_to_spare(case => required_by(old diagram, goal, case))

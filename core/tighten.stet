@@ -36,7 +36,7 @@ pub fn tighten(
   proposal: [Term],
   written: List<Term>? = none,
 ) -> List<Term> {
-  proved require is_possible(diagram, goal)
+  proved require is_consistent(diagram, goal)
   claim diagram.extends(old diagram)
   claim covers_wanted(diagram, goal, result)
   claim every term in result { is_broadest(diagram, goal.unwanted, term) }
@@ -58,7 +58,7 @@ fn complete(
   proposal: [Term],
   written: List<Term>?,
 ) -> List<Term> {
-  proved require is_possible(diagram, goal)
+  proved require is_consistent(diagram, goal)
   claim diagram.extends(old diagram)
   claim covers_wanted(diagram, goal, result)
   claim every term in result { is_broadest(diagram, goal.unwanted, term) }
@@ -173,7 +173,7 @@ fn left_by_prefixes(edit diagram: Diagram, unwanted: Cases, term: [Literal]) -> 
 }
 
 fn can_broaden(edit diagram: Diagram, goal: Goal, term: [Literal]) -> Bool {
-  proved require is_possible(diagram, goal)
+  proved require is_consistent(diagram, goal)
   claim diagram.extends(old diagram)
   claim result == is_usable(old diagram, goal.unwanted, term)
 
@@ -186,7 +186,7 @@ fn can_broaden(edit diagram: Diagram, goal: Goal, term: [Literal]) -> Bool {
 
 // Goes from the last term to the first, and drops each one whose wanted cases the others cover.
 fn drop_spare_terms(edit diagram: Diagram, goal: Goal, terms: [Term]) -> List<Term> {
-  proved require is_possible(diagram, goal) and covers_wanted(diagram, goal, terms)
+  proved require is_consistent(diagram, goal) and covers_wanted(diagram, goal, terms)
   claim diagram.extends(old diagram)
   claim covers_wanted(old diagram, goal, result)
   claim every term in result { terms.has(term) }
@@ -228,7 +228,7 @@ fn drop_spare_terms(edit diagram: Diagram, goal: Goal, terms: [Term]) -> List<Te
 
 // Returns, for each term, the wanted cases that it matches and no earlier term does.
 fn first_covered(edit diagram: Diagram, goal: Goal, terms: [Term]) -> List<Cases> {
-  proved require is_possible(diagram, goal)
+  proved require is_consistent(diagram, goal)
   claim diagram.extends(old diagram) and result.size == terms.size
   claim every at, set in result {
     diagram.knows(set) and every case: [Bool] {
@@ -261,7 +261,7 @@ fn first_covered(edit diagram: Diagram, goal: Goal, terms: [Term]) -> List<Cases
 
 // The claims above are written in terms of these definitions.
 
-pub spec fn is_possible(diagram: Diagram, goal: Goal) -> Bool {
+pub spec fn is_consistent(diagram: Diagram, goal: Goal) -> Bool {
   diagram.knows(goal.wanted)
     and diagram.knows(goal.unwanted)
     and diagram.knows(goal.bound)

@@ -10,7 +10,7 @@ import ./order { Order }
 import ./rule { Form, Rule, find_rule, required_by, restore_order, restoring_keeps_claims }
 import ./subjects { can_occur, possible_cases, variables_by_subject }
 import ./terms { Literal, Term, covers, is_shorter, literal_count, matches, value_in }
-import ./tighten { Goal, is_possible }
+import ./tighten { Goal, is_consistent }
 
 pub type Cell = no | yes | either
 pub type Outcome = no | yes | dont_care
@@ -114,7 +114,7 @@ fn goal_of(edit diagram: Diagram, source: Table, attempt: Attempt, edit budget: 
   proved require diagram.variable_count == source.variables.size
   claim diagram.extends(old diagram)
   claim if fails TableError(problem) { is_real(source, problem) and not is_acceptable(source) }
-  claim if succeeds { is_acceptable(source) and is_possible(diagram, result) }
+  claim if succeeds { is_acceptable(source) and is_consistent(diagram, result) }
   claim if succeeds {
     every case: [Bool] {
       required_by(diagram, result, case) == required(source, attempt.order.by_variable(case))
@@ -146,8 +146,8 @@ fn goal_of(edit diagram: Diagram, source: Table, attempt: Attempt, edit budget: 
     }
   }
 
-  prove every case: [Bool] { is_settled(source, order.by_variable(case)) }
-  prove every case: [Bool] { is_settled(source, case) } by {
+  prove every case: [Bool] { is_acceptable_case(source, order.by_variable(case)) }
+  prove every case: [Bool] { is_acceptable_case(source, case) } by {
     only_values_count(source, order.by_variable(order.by_level(case)), case)
   }
 
@@ -319,10 +319,11 @@ pub spec fn required(source: Table, case: [Bool]) -> Bool? {
 }
 
 pub spec fn is_acceptable(source: Table) -> Bool {
-  is_well_formed(source) and every case: [Bool] { is_settled(source, case) }
+  is_well_formed(source) and every case: [Bool] { is_acceptable_case(source, case) }
 }
 
-spec fn is_settled(source: Table, case: [Bool]) -> Bool {
+// A possible case has to be listed or left to `otherwise`, and can't be both true and false.
+spec fn is_acceptable_case(source: Table, case: [Bool]) -> Bool {
   if not can_occur(source.variables, case) { return true }
   not (is_given(source.rows, case, :yes) and is_given(source.rows, case, :no))
     and (source.otherwise is not none or any row in source.rows { lists(row.cells, case) })

@@ -189,7 +189,7 @@ fn independent_parts(chart: Chart) -> List<Chart> {
 
     // No column is in two parts, so the parts together cost no more than the chart.
     invariant are_distinct(used) and every column in used { chart.columns.has(column) }
-    invariant every column in used { is_settled(chart, is_placed, column) }
+    invariant every column in used { is_used_up(chart, is_placed, column) }
 
     if is_placed[first] { continue }
     part = part_around(chart, rows_of, first, edit is_placed)
@@ -211,7 +211,7 @@ fn part_around(chart: Chart, rows_of: [List<Size>], first: Size, edit is_placed:
   claim is_part_of(result, chart)
   claim includes(is_placed, old is_placed)
   claim every column in result.columns {
-    is_settled(chart, is_placed, column) and not is_settled(chart, old is_placed, column)
+    is_used_up(chart, is_placed, column) and not is_used_up(chart, old is_placed, column)
   }
 
   is_placed[first] = true
@@ -228,7 +228,7 @@ fn part_around(chart: Chart, rows_of: [List<Size>], first: Size, edit is_placed:
       invariant includes(is_placed, old is_placed)
       invariant are_moved(chart, moved_to, part.columns)
       invariant every each in part.columns {
-        is_settled(chart, is_placed, each) and not is_settled(chart, old is_placed, each)
+        is_used_up(chart, is_placed, each) and not is_used_up(chart, old is_placed, each)
       }
 
       invariant part.rows == start.rows and start.columns.is_prefix_of(part.columns)
@@ -246,8 +246,8 @@ fn part_around(chart: Chart, rows_of: [List<Size>], first: Size, edit is_placed:
         if not replace(edit is_placed[other], true) { waiting.push(other) }
       }
 
-      prove is_settled(chart, is_placed, chart.columns[column])
-      prove not is_settled(chart, old is_placed, chart.columns[column])
+      prove is_used_up(chart, is_placed, chart.columns[column])
+      prove not is_used_up(chart, old is_placed, chart.columns[column])
     }
 
     new_row = chart.rows[row].map(column => moved_to[column]).sorted()

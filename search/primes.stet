@@ -7,7 +7,7 @@ part proofs/primes
 
 import ../core/diagram { Cases, Diagram, Node, all_cases, ignores_variable, no_cases }
 import ../core/terms { Literal, Term, can_replace, literal_count, matches, value_in, with_value }
-import ../core/tighten { Goal, is_possible, is_valid }
+import ../core/tighten { Goal, is_consistent, is_valid }
 import ./budget { Budget, steps_per_lookup }
 
 // Terms are built as linked lists that share their tails. Equal terms have the same id.
@@ -27,7 +27,7 @@ type Merger {
 
 // Returns every broadest term that matches a wanted case. It fails if that takes too many steps.
 pub fn all_primes(take diagram: Diagram, goal: Goal, effort: Size) -> List<Term> {
-  proved require is_possible(diagram, goal)
+  proved require is_consistent(diagram, goal)
   claim if succeeds { has_every_prime(old diagram, goal, result) }
   claim if succeeds { literal_count(result) <= effort }
 

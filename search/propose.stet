@@ -7,7 +7,7 @@ import ../core/diagram { Diagram }
 import ../core/terms {
   Literal, Term, can_replace, covers, is_shorter, length, literal_count, matches,
 }
-import ../core/tighten { Goal, covers_wanted, is_possible, is_valid }
+import ../core/tighten { Goal, covers_wanted, is_consistent, is_valid }
 import ./budget { OutOfSteps }
 import ./chart { Chart, Column, Picks, are_distinct, cost_in, total_cost }
 import ./charting { chart_of, has_columns_for, is_row_for }
@@ -21,7 +21,7 @@ pub data Proposal { terms: List<Term>, is_lower_bound: Bool }
 // Each stage may take `effort` steps, and works on its own copy of the diagram, so that the nodes
 // that it adds are freed when it ends.
 pub fn propose(diagram: Diagram, goal: Goal, effort: Size) -> Proposal {
-  proved require is_possible(diagram, goal)
+  proved require is_consistent(diagram, goal)
   claim if result.is_lower_bound { no_cover_is_shorter(diagram, goal, result.terms) }
 
   primes = all_primes(diagram, goal, effort) catch OutOfSteps(_) {

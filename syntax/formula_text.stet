@@ -44,19 +44,20 @@ fn read_alternatives(edit input: Scanner) -> Formula {
 }
 
 fn read_requirements(edit input: Scanner) -> Formula {
-  var parts: List<Formula> = [read_comparison(edit input)]
+  var parts: List<Formula> = [read_equivalence(edit input)]
   while input.eat_token("&&") or eat_keyword(edit input, "and") {
-    parts.push(read_comparison(edit input))
+    parts.push(read_equivalence(edit input))
   }
 
   if parts.size == 1 { parts.remove(0) } else { :all_of(parts) }
 }
 
-fn read_comparison(edit input: Scanner) -> Formula {
+// Reads `a == b` or `a != b`, between yes-or-no operands. `read_name` reads `age == 18`.
+fn read_equivalence(edit input: Scanner) -> Formula {
   left = read_negation(edit input)
   is_equality = input.eat_token("==")
   if not is_equality and not input.eat_token("!=") { return left }
-  comparison = Formula.same(left, read_negation(edit input))
+  same = Formula.same(left, read_negation(edit input))
 
   // Python and C disagree about what `a == b == c` means.
   _ = input.skip_to_token()
@@ -65,7 +66,7 @@ fn read_comparison(edit input: Scanner) -> Formula {
     fail input.error_at(next, "a chain of comparisons needs parentheses")
   }
 
-  if is_equality { comparison } else { :negation(comparison) }
+  if is_equality { same } else { :negation(same) }
 }
 
 fn read_negation(edit input: Scanner) -> Formula {

@@ -26,7 +26,7 @@ proof fn term_is_needed(
   terms: [Term],
   at: Int,
 ) {
-  require is_possible(diagram, goal), is_turned(form, goal, to_cover, cover, terms)
+  require is_consistent(diagram, goal), is_turned(form, goal, to_cover, cover, terms)
   require 0 <= at < cover.size, is_needed(diagram, to_cover, cover, at)
   claim not agree(form, terms.without(at), case => required_by(diagram, goal, case))
 
@@ -47,7 +47,7 @@ proof fn literals_are_needed(
   terms: [Term],
   at: Int,
 ) {
-  require is_possible(diagram, goal), is_turned(form, goal, to_cover, cover, terms)
+  require is_consistent(diagram, goal), is_turned(form, goal, to_cover, cover, terms)
   require 0 <= at < cover.size, is_broadest(diagram, to_cover.unwanted, cover[at])
   claim every dropped in 0..terms[at].size {
     not agree(
@@ -71,7 +71,7 @@ proof fn rival_is_no_shorter(
   shortest: [Term],
   rival: [Term],
 ) {
-  require is_possible(diagram, goal), is_turned(form, goal, to_cover, [], [])
+  require is_consistent(diagram, goal), is_turned(form, goal, to_cover, [], [])
   require no_cover_is_shorter(diagram, to_cover, shortest)
   require agree(form, rival, case => required_by(diagram, goal, case))
   claim not is_shorter(rival, shortest)

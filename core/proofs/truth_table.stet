@@ -5,7 +5,7 @@ part of truth_table
 proof fn only_values_count(source: Table, a: [Bool], b: [Bool]) {
   require every variable: Size { value_in(a, variable) == value_in(b, variable) }
   claim required(source, a) == required(source, b)
-    and is_settled(source, a) == is_settled(source, b)
+    and is_acceptable_case(source, a) == is_acceptable_case(source, b)
 }
 
 proof fn same_case_is_required_alike(source: Table, order: Order) {

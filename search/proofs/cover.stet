@@ -83,7 +83,7 @@ spec fn are_parts_of(parts: [Chart], whole: Chart) -> Bool {
 }
 
 // All of this column's rows are placed, so no later part can have it.
-spec fn is_settled(chart: Chart, is_placed: [Bool], column: Column) -> Bool {
+spec fn is_used_up(chart: Chart, is_placed: [Bool], column: Column) -> Bool {
   every at, row in chart.rows {
     is_flagged(is_placed, at)
       or every each in row { each >= chart.columns.size or chart.columns[each] != column }
