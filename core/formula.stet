@@ -5,11 +5,11 @@ part proofs/formula
 import ../search/budget { Budget, OutOfSteps }
 import ../search/ordering { Attempt, Group }
 import ./diagram { Cases, Diagram, no_cases }
+import ./goal { Goal }
 import ./order { Order }
 import ./rule { Form, Rule, find_rule, required_by, restore_order, restoring_keeps_claims }
 import ./subjects { can_occur, possible_cases, same_answers_occur_alike, variables_by_subject }
 import ./terms { Literal, Term, covers, is_shorter, literal_count, matches, value_in }
-import ./tighten { Goal }
 
 pub type Formula =
   | constant(Bool)

@@ -7,14 +7,13 @@ import ../syntax/formula_text
 import ./asking { ValueError, are_acceptable, case_for, is_case_for, is_first_problem }
 import ./comparison { Value }
 import ./diagram { Diagram }
+import ./goal { Goal, covers_wanted, is_consistent, is_cover, is_valid }
 import ./order { Order }
 import ./terms {
   Literal, Term, covers, fits, has_no_more_than, is_shorter, is_shortest_first, length,
   literal_count, matches, value_in,
 }
-import ./tighten {
-  Goal, covers_wanted, is_broadest, is_cover, is_needed, is_consistent, is_valid, tighten,
-}
+import ./tighten { is_broadest, is_needed, tighten }
 
 pub type Form = or_of_ands | and_of_ors
 

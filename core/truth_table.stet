@@ -6,11 +6,11 @@ import ../search/budget { Budget, OutOfSteps }
 import ../search/ordering { Attempt, Group }
 import ../syntax/names { spelled, spelled_as_operand }
 import ./diagram { Cases, Diagram, no_cases }
+import ./goal { Goal, is_consistent }
 import ./order { Order }
 import ./rule { Form, Rule, find_rule, required_by, restore_order, restoring_keeps_claims }
 import ./subjects { can_occur, possible_cases, variables_by_subject }
 import ./terms { Literal, Term, covers, is_shorter, literal_count, matches, value_in }
-import ./tighten { Goal, is_consistent }
 
 pub type Cell = no | yes | either
 pub type Outcome = no | yes | dont_care

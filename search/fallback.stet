@@ -3,8 +3,8 @@
 // chain of n branches has 2^n of those.
 
 import ../core/diagram { Diagram, no_cases }
+import ../core/goal { Goal }
 import ../core/terms { Literal, Term }
-import ../core/tighten { Goal }
 import ./budget { Budget, OutOfSteps, steps_per_lookup }
 
 // Both of these count the diagram's work.

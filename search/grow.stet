@@ -3,8 +3,9 @@
 // the unwanted ones, until it's valid.
 
 import ../core/diagram { Cases, Diagram, all_cases, no_cases }
+import ../core/goal { Goal }
 import ../core/terms { Literal, Term }
-import ../core/tighten { Goal, broaden, term_for }
+import ../core/tighten { broaden, term_for }
 import ./budget { Budget, OutOfSteps, steps_per_lookup }
 
 // Returns valid terms, which cover the goal unless the budget runs out.

@@ -6,8 +6,8 @@
 part proofs/primes
 
 import ../core/diagram { Cases, Diagram, Node, all_cases, ignores_variable, no_cases }
+import ../core/goal { Goal, is_consistent, is_valid }
 import ../core/terms { Literal, Term, can_replace, literal_count, matches, value_in, with_value }
-import ../core/tighten { Goal, is_consistent, is_valid }
 import ./budget { Budget, steps_per_lookup }
 
 // Terms are built as linked lists that share their tails. Equal terms have the same id.

@@ -4,10 +4,10 @@
 part proofs/propose
 
 import ../core/diagram { Diagram }
+import ../core/goal { Goal, covers_wanted, is_consistent, is_valid }
 import ../core/terms {
   Literal, Term, can_replace, covers, is_shorter, length, literal_count, matches,
 }
-import ../core/tighten { Goal, covers_wanted, is_consistent, is_valid }
 import ./budget { OutOfSteps }
 import ./chart { Chart, Column, Picks, are_distinct, cost_in, total_cost }
 import ./charting { chart_of, has_columns_for, is_row_for }

@@ -3,8 +3,8 @@
 // range therefore gives the whole range, where one at its bottom would give a sliver.
 
 import ../core/diagram { Cases, Diagram, Node, no_cases }
+import ../core/goal { Goal }
 import ../core/terms { Literal, Term }
-import ../core/tighten { Goal }
 
 // Returns the term for one of the wanted cases that are left. A variable that it's free to choose
 // is false, unless true leaves the goal's bound open for longer, which on a scale means higher.
