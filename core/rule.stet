@@ -10,10 +10,10 @@ import ./diagram { Diagram }
 import ./goal { Goal, covers_wanted, is_consistent, is_cover, is_valid }
 import ./order { Order }
 import ./terms {
-  Literal, Term, covers, fits, has_no_more_than, is_shorter, is_shortest_first, length,
-  literal_count, matches, value_in,
+  Literal, Term, covers, fits, has_no_more_than, is_shorter, is_shortest_first, literal_count,
+  matches, value_in,
 }
-import ./tighten { is_broadest, is_needed, tighten }
+import ./tighten { is_broadest, is_needed, tighten, tighten_or_reuse }
 
 pub type Form = or_of_ands | and_of_ors
 
@@ -130,16 +130,10 @@ pub fn find_rule(
 
   to_cover = goal_of_terms(goal, form)
   proposal = propose(diagram, to_cover, effort)
-  var cover = tighten(edit diagram, to_cover, proposal.terms, written)
-  if written is some(own) and length(own) < length(cover) {
-    sorted = own.map(term => term.sorted())
-    prove every at, term in own {
-      every case: [Bool] { matches(sorted[at], case) == matches(term, case) }
-    }
-
-    prove literal_count(sorted) == literal_count(own)
-    prove if is_cover(old diagram, to_cover, own) { is_cover(diagram, to_cover, sorted) }
-    cover = tighten(edit diagram, to_cover, sorted)
+  cover = if written is some(own) {
+    tighten_or_reuse(edit diagram, to_cover, proposal.terms, own)
+  } else {
+    tighten(edit diagram, to_cover, proposal.terms)
   }
 
   terms = cover.map(term => if form == :or_of_ands { term } else { negated(term) })

@@ -8,77 +8,131 @@ import ../search/seed { seed_of }
 import ./diagram { Cases, Diagram, all_cases, no_cases }
 import ./goal { Goal, covers_wanted, is_consistent, is_cover, is_valid }
 import ./terms {
-  Literal, Term, can_replace, covers, fits, has_no_more_than, is_shortest_first, matches, value_in,
+  Literal, Term, can_replace, covers, fits, has_no_more_than, is_shorter, is_shortest_first, length,
+  literal_count, matches, value_in,
 }
 
-// Returns the terms with the shortest first. If the input is a list of terms, `written` has them.
-pub fn tighten(
-  edit diagram: Diagram,
-  goal: Goal,
-  proposal: [Term],
-  written: List<Term>? = none,
-) -> List<Term> {
+// Keeps what's valid of the proposal, and adds a term for each wanted case that it leaves out. If
+// the fallback finds a shorter cover before that's done, it takes that one instead.
+pub fn tighten(edit diagram: Diagram, goal: Goal, proposal: [Term]) -> List<Term> {
   proved require is_consistent(diagram, goal)
-  claim diagram.extends(old diagram)
-  claim covers_wanted(diagram, goal, result)
-  claim every term in result { is_broadest(diagram, goal.unwanted, term) }
-  claim every at in 0..result.size { is_needed(diagram, goal, result, at) }
-  claim every term in result { fits(term, diagram.variable_count) }
-  claim is_shortest_first(result)
+  claim diagram.extends(old diagram) and is_tight_cover(diagram, goal, result)
   claim if is_cover(old diagram, goal, proposal) { has_no_more_than(result, proposal) }
 
-  var terms = complete(edit diagram, goal, proposal, written)
-  terms.sort_by(term => (term.size, term[..]))
-  drop_spare_terms(edit diagram, goal, terms)
-}
-
-// Broadens the proposal's valid terms, and adds one for each wanted case that's still left out.
-// If the fallback has a shorter cover before that's done, it starts again from that one.
-fn complete(
-  edit diagram: Diagram,
-  goal: Goal,
-  proposal: [Term],
-  written: List<Term>?,
-) -> List<Term> {
-  proved require is_consistent(diagram, goal)
-  claim diagram.extends(old diagram)
-  claim covers_wanted(diagram, goal, result)
-  claim every term in result { is_broadest(diagram, goal.unwanted, term) }
-  claim if is_cover(old diagram, goal, proposal) { has_no_more_than(result, proposal) }
-
-  var terms = List<Term>(), left = goal.wanted, next: Size = 0
   var fallback = Fallback.new(diagram)
-  while left != no_cases {
-    invariant diagram.extends(old diagram) and diagram.knows(left)
-    invariant every term in terms { is_broadest(old diagram, goal.unwanted, term) }
-    invariant every case: [Bool] {
-      diagram.has(left, case) == ((old diagram).has(goal.wanted, case) and not covers(terms, case))
+  var draft = Draft.of(edit diagram, goal, proposal)
+  while not draft.is_complete() {
+    invariant diagram.extends(old diagram) and draft.is_for(diagram, goal)
+    invariant if is_cover(old diagram, goal, proposal) {
+      draft.is_complete() and has_no_more_than(draft.terms, proposal)
     }
 
-    invariant if is_cover(old diagram, goal, proposal) {
-      next <= proposal.size and has_no_more_than(terms, proposal[..next]) and every case: [Bool] {
-        if covers(proposal[..next], case) { covers(terms, case) }
+    if fallback.shorter_cover(diagram, goal, draft.terms.size) is some(cover) {
+      draft = Draft.of(edit diagram, goal, cover)
+    } else {
+      draft.add(edit diagram, goal, seed_of(diagram, goal, draft.left))
+    }
+  }
+
+  draft.finish(edit diagram, goal)
+}
+
+// Like `tighten`, for an input that's already a list of terms. Those are a cover that costs nothing
+// to find, so they take the fallback's place, and the result is never longer than they are.
+pub fn tighten_or_reuse(
+  edit diagram: Diagram,
+  goal: Goal,
+  proposal: [Term],
+  written: [Term],
+) -> List<Term> {
+  proved require is_consistent(diagram, goal)
+  claim diagram.extends(old diagram) and is_tight_cover(diagram, goal, result)
+  claim if is_cover(old diagram, goal, written) { not is_shorter(written, result) }
+
+  // Completing a draft can take exponential time, so it's given up once it has more terms.
+  var draft = Draft.of(edit diagram, goal, proposal)
+  while not draft.is_complete() and draft.terms.size <= written.size {
+    invariant diagram.extends(old diagram) and draft.is_for(diagram, goal)
+
+    draft.add(edit diagram, goal, seed_of(diagram, goal, draft.left))
+  }
+
+  // A complete draft's length is only known once its spare terms have gone.
+  if draft.is_complete() {
+    cover = draft.finish(edit diagram, goal)
+    if length(cover) <= length(written) { return cover }
+  }
+
+  sorted = written.map(term => term.sorted())
+  prove every at, term in written {
+    every case: [Bool] { matches(sorted[at], case) == matches(term, case) }
+  }
+
+  prove literal_count(sorted) == literal_count(written)
+  prove if is_cover(old diagram, goal, written) { is_cover(diagram, goal, sorted) }
+  tighten(edit diagram, goal, sorted)
+}
+
+// Terms that are valid and as broad as they can be, and the wanted cases that they leave out.
+type Draft { terms: List<Term>, left: Cases }
+
+// Adds these terms in order, and stops early if it's complete.
+fn Draft.of(edit diagram: Diagram, goal: Goal, starts: [Term]) -> Draft {
+  proved require is_consistent(diagram, goal)
+  claim diagram.extends(old diagram) and result.is_for(diagram, goal)
+  claim if is_cover(old diagram, goal, starts) {
+    result.is_complete() and has_no_more_than(result.terms, starts)
+  }
+
+  var draft = Draft { terms: [], left: goal.wanted }
+  for at, start in starts {
+    invariant diagram.extends(old diagram) and draft.is_for(diagram, goal)
+    invariant has_no_more_than(draft.terms, starts[..at])
+    invariant if is_cover(old diagram, goal, starts) {
+      every case: [Bool] {
+        if covers(starts[..at], case) { covers(draft.terms, case) }
       }
     }
 
-    prove diagram.has(left, diagram.example(left))
-    if next >= proposal.size
-        and fallback.shorter_cover(diagram, goal, written, terms.size) is some(cover) {
-      // allow(may-not-terminate): A whole cover leaves no case out, so it needs no fallback.
-      return complete(edit diagram, goal, cover, none)
-    }
-
-    start = if next < proposal.size { proposal[next] } else { seed_of(diagram, goal, left) }
-    next += 1
-    if not can_broaden(edit diagram, goal, start) { continue }
-
-    term = broaden(edit diagram, goal.unwanted, start)
-    matched = goal.matched_by(edit diagram, term)
-    left = diagram.difference(left, matched)
-    terms.push(term)
+    if draft.is_complete() { break }
+    draft.add(edit diagram, goal, start)
   }
 
-  terms
+  prove draft.is_complete() or diagram.has(draft.left, diagram.example(draft.left))
+  draft
+}
+
+fn Draft.is_complete(self) -> Bool { @left == no_cases }
+
+// Broadens a term and adds it, unless it matches an unwanted case or no case at all.
+fn Draft.add(edit self, edit diagram: Diagram, goal: Goal, start: [Literal]) {
+  proved require is_consistent(diagram, goal) and @is_for(diagram, goal)
+  claim diagram.extends(old diagram) and @is_for(diagram, goal)
+  claim @terms.size <= (old @terms).size + 1
+    and literal_count(@terms) <= literal_count(old @terms) + start.size
+  claim if is_valid(old diagram, goal.unwanted, start) {
+    every case: [Bool] {
+      if covers(old @terms, case) or matches(start, case) { covers(@terms, case) }
+    }
+  }
+
+  if not can_broaden(edit diagram, goal, start) { return }
+  term = broaden(edit diagram, goal.unwanted, start)
+  matched = goal.matched_by(edit diagram, term)
+  @left = diagram.difference(@left, matched)
+  @terms.push(term)
+}
+
+// Sorts the terms, and drops those that are spare.
+fn Draft.finish(take self, edit diagram: Diagram, goal: Goal) -> List<Term> {
+  proved require is_consistent(diagram, goal) and @is_for(diagram, goal) and @is_complete()
+  claim diagram.extends(old diagram) and is_tight_cover(diagram, goal, result)
+  claim has_no_more_than(result, old @terms)
+
+  var terms = take @terms
+  terms.sort_by(term => (term.size, term[..]))
+  prove is_shortest_first(terms)
+  drop_spare_terms(edit diagram, goal, terms)
 }
 
 // Returns the term that matches just this case.
@@ -242,6 +296,23 @@ fn first_covered(edit diagram: Diagram, goal: Goal, terms: [Term]) -> List<Cases
 }
 
 // The claims above are written in terms of these definitions.
+
+// The terms are right, have no term or literal to spare, and come shortest first.
+pub spec fn is_tight_cover(diagram: Diagram, goal: Goal, terms: [Term]) -> Bool {
+  covers_wanted(diagram, goal, terms)
+    and (every term in terms { is_broadest(diagram, goal.unwanted, term) })
+    and (every at in 0..terms.size { is_needed(diagram, goal, terms, at) })
+    and (every term in terms { fits(term, diagram.variable_count) })
+    and is_shortest_first(terms)
+}
+
+spec fn Draft.is_for(self, diagram: Diagram, goal: Goal) -> Bool {
+  diagram.knows(@left)
+    and (every term in @terms { is_broadest(diagram, goal.unwanted, term) })
+    and every case: [Bool] {
+      diagram.has(@left, case) == (diagram.has(goal.wanted, case) and not covers(@terms, case))
+    }
+}
 
 spec fn can_match(term: [Literal]) -> Bool {
   any case: [Bool] { matches(term, case) }

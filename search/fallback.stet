@@ -1,4 +1,4 @@
-// Other ways to cover a goal, for when broadening one case after another goes badly. That's quick
+// Another way to cover a goal, for when broadening one case after another goes badly. That's quick
 // for a table of rows, but it can wander among terms that turn out to be spare, and an if-else
 // chain of n branches has 2^n of those.
 
@@ -15,20 +15,15 @@ pub fn Fallback.new(diagram: Diagram) -> Fallback {
   Fallback { began: diagram.work_done, next_try: diagram.nodes.size }
 }
 
-// Returns a whole cover of fewer than `term_count` terms, if one is cheap to get. It's the input's
-// own terms if it has them. Otherwise splitting is tried each time that the caller's work has
-// doubled, with a quarter as much, so neither way is ever much slower than the better one.
+// Returns a whole cover of fewer than `term_count` terms, if one is cheap to get. Splitting is
+// tried each time that the caller's work has doubled, with a quarter as much, so neither way is
+// ever much slower than the better one.
 pub fn Fallback.shorter_cover(
   edit self,
   diagram: Diagram,
   goal: Goal,
-  written: List<Term>?,
   term_count: Size,
 ) -> List<Term>? {
-  if written is some(own) {
-    return if own.size < term_count { own.map(term => term.sorted()) } else { none }
-  }
-
   work = diagram.work_done - @began
   if work < @next_try { return none }
   @next_try = 2 * work
