@@ -3,12 +3,13 @@
 part proofs/formula
 
 import ../search/budget { Budget, OutOfSteps }
-import ../search/ordering { Attempt, Group }
+import ../search/gather { Group }
+import ../search/ordering { Attempt }
 import ./diagram { Cases, Diagram, no_cases }
 import ./goal { Goal }
 import ./order { Order }
 import ./rule { Form, Rule, find_rule, required_by, restore_order, restoring_keeps_claims }
-import ./subjects { can_occur, possible_cases, same_answers_occur_alike, variables_by_subject }
+import ./subjects { can_occur, possible_cases, same_answers_occur_alike }
 import ./terms { Literal, Term, covers, is_shorter, literal_count, matches, value_in }
 
 pub type Formula =
@@ -45,8 +46,7 @@ pub fn simplify(formula: Formula, dont_care: Formula, form: Form, effort: Size) 
     rule = simplify_in_order(
       formula, dont_care, variables, attempt, form, effort,
     ) catch OutOfSteps(_) {
-      attempt =
-        attempt.next(groups_of(formula, dont_care, variables), variables_by_subject(variables))
+      attempt = attempt.next(variables, groups_of(formula, dont_care, variables))
       continue
     }
 

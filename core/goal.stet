@@ -4,11 +4,16 @@ import ./diagram { Cases, Diagram, all_cases }
 import ./terms { Literal, Term, covers, fits, matches }
 
 // The cases that the terms have to match, and those that they mustn't. The rest don't matter.
-// Both sets are within `bound`, which may leave out the cases that no values give.
+//
+// `bound` is a set that has both, and is only there for speed. If the diagram has a subject with
+// many limits, such as `x < 5`, sorted by number, it's the cases that some values give. Otherwise
+// it's all cases, since a smaller set would only add work. It helps with such a scale in two ways:
+// - One limit decides others, so a term that's kept within the bound rules out most of another set
+//   long before an operation gets to the term's own variables.
+// - Its shape shows which way is up, so that a new term can start from the top of a range.
 pub data Goal { wanted: Cases, unwanted: Cases, bound: Cases = all_cases }
 
-// Returns the cases within the bound that a term matches. One limit settles others on its scale, so
-// an operation can rule out most of another set long before it gets to the term's own variables.
+// Returns the cases within the bound that a term matches.
 pub fn Goal.matched_by(self, edit diagram: Diagram, term: [Literal]) -> Cases {
   require @bound < diagram.nodes.size
   claim diagram.extends(old diagram) and diagram.knows(result)

@@ -3,11 +3,9 @@
 part proofs/subjects
 
 import ../search/budget { Budget }
-import ../search/ordering { Subject }
 import ../syntax/names { comparison_in }
 import ./comparison { Comparison, Value, are_alike, is_allowed_by, is_same_kind, sample_values }
 import ./diagram { Cases, Diagram, all_cases, no_cases }
-import ./number { is_less }
 import ./order { Order }
 import ./terms { Literal, Term, matches, value_in }
 
@@ -25,38 +23,6 @@ pub fn subjects_of(variables: [Text]) -> Map<Text, List<Compared>> {
   }
 
   subjects
-}
-
-// This many limits of a subject, such as `x < 5`, or of its other comparisons, make a small diagram
-// in any order.
-const few_comparisons = 32
-
-// A subject's variables keep their order, unless it's a long scale. Then they're sorted by number,
-// after any nulls and texts, so that the cases within a range are near each other in a diagram.
-pub fn variables_by_subject(variables: [Text]) -> List<Subject> {
-  subjects_of(variables).map((_, own) => {
-    equalities = own.filter(each => each.comparison.operator is :equal | :unequal)
-    is_long_scale = own.size - equalities.size > few_comparisons
-    var sorted = copy own
-    if is_long_scale {
-      sorted.sort_with((a, b) => comes_before(a.comparison.constant, b.comparison.constant))
-    }
-
-    twins = if equalities.size > few_comparisons { twins_among(equalities) } else { [] }
-    Subject { members: sorted.map(each => each.variable), is_long_scale, twins }
-  })
-}
-
-fn twins_among(own: [Compared]) -> List<List<Size>> {
-  own.group_by(each => each.comparison.constant).filter_map((_, alike) => {
-    if alike.size > 1 { alike.map(each => each.variable) } else { none }
-  })
-}
-
-fn comes_before(a: Value, b: Value) -> Bool {
-  :number(second) = b else return false
-  :number(first) = a else return true
-  is_less(first, second)
 }
 
 // Returns whether the subject of these variables can hold a value.

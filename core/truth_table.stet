@@ -3,13 +3,14 @@
 part proofs/truth_table
 
 import ../search/budget { Budget, OutOfSteps }
-import ../search/ordering { Attempt, Group }
+import ../search/gather { Group }
+import ../search/ordering { Attempt }
 import ../syntax/names { spelled, spelled_as_operand }
 import ./diagram { Cases, Diagram, no_cases }
 import ./goal { Goal, is_consistent }
 import ./order { Order }
 import ./rule { Form, Rule, find_rule, required_by, restore_order, restoring_keeps_claims }
-import ./subjects { can_occur, possible_cases, variables_by_subject }
+import ./subjects { can_occur, possible_cases }
 import ./terms { Literal, Term, covers, is_shorter, literal_count, matches, value_in }
 
 pub type Cell = no | yes | either
@@ -73,7 +74,7 @@ pub fn simplify(source: Table, form: Form, effort: Size) -> Rule fails TableErro
   var attempt = Attempt.first(source.variables.size, filled_cell_count(source))
   loop {
     rule = simplify_in_order(source, attempt, form, effort) catch OutOfSteps(_) {
-      attempt = attempt.next(groups_of(source), variables_by_subject(source.variables))
+      attempt = attempt.next(source.variables, groups_of(source))
       continue
     }
 

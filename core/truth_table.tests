@@ -91,7 +91,7 @@ test "a table is refused or obeyed, as a search of its rows says" (
 
 // Returns the length of a table's shortest rule, or the reason that it's refused.
 fn outcome_in_order(source: Table, order: Order, form: Form) -> Text {
-  attempt = Attempt { order, steps: effort, turn: :guess }
+  attempt = Attempt { order, steps: effort, turn: :by_groups }
   rule = simplify_in_order(source, attempt, form, effort) catch TableError(e) { return e.text() }
   "{rule.terms.size} {rule.terms.sum(term => term.size)} {rule.is_shortest}"
 }
