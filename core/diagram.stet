@@ -460,3 +460,9 @@ pub proof fn ignores_variable(
     ignores_variable(diagram, diagram.nodes[set].if_true, case, variable, value)
   }
 }
+
+// Two cases with the same values are in the same sets, whatever their sizes are.
+pub proof fn only_values_count(diagram: Diagram, set: Cases, a: [Bool], b: [Bool]) {
+  require every variable: Size { value_in(a, variable) == value_in(b, variable) }
+  claim diagram.has(set, a) == diagram.has(set, b)
+}

@@ -2,15 +2,15 @@
 
 part proofs/formula
 
-import ../search/budget { Budget, OutOfSteps }
+import ../search/budget { Budget }
 import ../search/gather { Group }
-import ../search/ordering { Attempt }
 import ./diagram { Cases, Diagram, no_cases }
-import ./goal { Goal }
+import ./goal { Goal, is_consistent }
 import ./order { Order }
-import ./rule { Form, Rule, find_rule, required_by, restore_order, restoring_keeps_claims }
+import ./pipeline { prepare, rules_carry_over }
+import ./rule { Form, Rule, required_by }
 import ./subjects { can_occur, possible_cases, same_answers_occur_alike }
-import ./terms { Literal, Term, covers, is_shorter, literal_count, matches, value_in }
+import ./terms { Literal, Term, covers, literal_count, matches, value_in }
 
 pub type Formula =
   | constant(Bool)
@@ -41,57 +41,49 @@ pub fn simplify(formula: Formula, dont_care: Formula, form: Form, effort: Size) 
   proof additions_join([], names_in(formula), names_in(dont_care))
   proof additions_are_in_order(names_in(formula) + names_in(dont_care))
 
-  var attempt = Attempt.first(variables.size, name_count(formula) + name_count(dont_care))
-  loop {
-    rule = simplify_in_order(
-      formula, dont_care, variables, attempt, form, effort,
-    ) catch OutOfSteps(_) {
-      attempt = attempt.next(variables, groups_of(formula, dont_care, variables))
-      continue
-    }
+  prepared = prepare(
+    variables,
+    name_count(formula) + name_count(dont_care),
+    () => groups_of(formula, dont_care, variables),
+    (edit diagram, order, edit budget) => {
+      goal_of(edit diagram, formula, dont_care, variables, order, edit budget)
+    },
+  )
 
-    return rule
-  }
+  names = prepared.order.arrange(variables)
+  proof same_case_is_required_alike(formula, dont_care, variables, names, prepared.order)
+  proof rules_carry_over(prepared, case => required(formula, dont_care, variables, case))
+  written = written_terms(formula, form, names)
+  prepared.simplify(variables, written, form, effort)
 }
 
-// Fails with OutOfSteps if the attempt doesn't have enough of them to build the formulas' diagram.
-fn simplify_in_order(
+// Returns the possible cases that matter, as those that make the formula true and the rest.
+fn goal_of(
+  edit diagram: Diagram,
   formula: Formula,
   dont_care: Formula,
   variables: [Text],
-  attempt: Attempt,
-  form: Form,
-  effort: Size,
-) -> Rule {
-  proved require attempt.order.variables.size == variables.size and are_distinct(variables)
-  claim if succeeds and is_term_list(formula, form) {
-    result.is_no_longer_than(term_count(formula, form), names_in(formula).size)
+  order: Order,
+  edit budget: Budget,
+) -> Goal {
+  proved require order.variables.size == variables.size and are_distinct(variables)
+  claim diagram.extends(old diagram)
+  claim if succeeds {
+    is_consistent(diagram, result) and every case: [Bool] {
+      required_by(diagram, result, case)
+        == required(formula, dont_care, variables, order.by_variable(case))
+    }
   }
 
-  order = attempt.order
-  names = order.variables.map(variable => variables[variable])
-  var diagram = Diagram.new(variables.size), budget = Budget.new(attempt.steps)
+  names = order.arrange(variables)
+  proof same_case_is_required_alike(formula, dont_care, variables, names, order)
   possible = possible_cases(edit diagram, variables, order, edit budget)
   true_cases = cases_of(edit diagram, formula, names, possible, edit budget)
   ignored = cases_of(edit diagram, dont_care, names, possible, edit budget)
   relevant = budget.difference(edit diagram, possible, ignored)
   wanted = budget.intersection(edit diagram, relevant, true_cases)
   unwanted = budget.difference(edit diagram, relevant, true_cases)
-  goal = Goal { wanted, unwanted, bound: attempt.bound_for(possible) }
-  spec before = diagram
-  written = written_terms(formula, form, names)
-  found = find_rule(diagram, goal, written, names, form, effort)
-  prove if written is some(own) { not is_shorter(own, found.terms) }
-  rule = restore_order(found, order, variables)
-  proof same_case_is_required_alike(formula, dont_care, variables, names, order)
-  proof restoring_keeps_claims(
-    order,
-    found,
-    rule,
-    case => required_by(before, goal, case),
-    case => required(formula, dont_care, variables, case),
-  )
-  rule
+  Goal { wanted, unwanted, bound: possible }
 }
 
 fn groups_of(formula: Formula, dont_care: Formula, variables: [Text]) -> List<Group> {

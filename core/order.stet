@@ -39,6 +39,11 @@ fn Order.swap_levels(edit self, a: Size, b: Size) {
   @variables.swap(a, b)
 }
 
+// Returns the variables' names by level.
+pub fn Order.arrange(self, names: [Text]) -> List<Text> {
+  @variables.map(variable => names[variable])
+}
+
 // Turns a term about levels into one about variables.
 pub fn Order.restore(self, term: [Literal]) -> Term {
   claim is_permutation(result, @restored(term))

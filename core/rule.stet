@@ -188,7 +188,7 @@ pub fn restore_order(found: Rule, order: Order, variables: [Text]) -> Rule {
 }
 
 // An and-of-ors is the negation of an or-of-ands for the cases that should be false.
-fn goal_of_terms(goal: Goal, form: Form) -> Goal {
+pub fn goal_of_terms(goal: Goal, form: Form) -> Goal {
   match form {
     :or_of_ands => goal
     :and_of_ors => Goal { ..goal, wanted: goal.unwanted, unwanted: goal.wanted }

@@ -2,16 +2,16 @@
 
 part proofs/truth_table
 
-import ../search/budget { Budget, OutOfSteps }
+import ../search/budget { Budget }
 import ../search/gather { Group }
-import ../search/ordering { Attempt }
 import ../syntax/names { spelled, spelled_as_operand }
 import ./diagram { Cases, Diagram, no_cases }
 import ./goal { Goal, is_consistent }
 import ./order { Order }
-import ./rule { Form, Rule, find_rule, required_by, restore_order, restoring_keeps_claims }
+import ./pipeline { prepare, rules_carry_over }
+import ./rule { Form, Rule, required_by }
 import ./subjects { can_occur, possible_cases }
-import ./terms { Literal, Term, covers, is_shorter, literal_count, matches, value_in }
+import ./terms { Literal, Term, covers, literal_count, matches, value_in }
 
 pub type Cell = no | yes | either
 pub type Outcome = no | yes | dont_care
@@ -71,58 +71,32 @@ pub fn simplify(source: Table, form: Form, effort: Size) -> Rule fails TableErro
   }
 
   check_shape(source)
-  var attempt = Attempt.first(source.variables.size, filled_cell_count(source))
-  loop {
-    rule = simplify_in_order(source, attempt, form, effort) catch OutOfSteps(_) {
-      attempt = attempt.next(source.variables, groups_of(source))
-      continue
-    }
-
-    return rule
-  }
-}
-
-// Fails with OutOfSteps if the attempt doesn't have enough of them to build the table's diagram.
-fn simplify_in_order(source: Table, attempt: Attempt, form: Form, effort: Size) -> Rule {
-  proved require is_well_formed(source) and attempt.order.variables.size == source.variables.size
-  claim if succeeds and is_term_list(source, form) {
-    result.is_no_longer_than(term_count(source, form), cells_in_terms(source, form))
-  }
-
-  order = attempt.order
-  var diagram = Diagram.new(source.variables.size), budget = Budget.new(attempt.steps)
-  goal = goal_of(edit diagram, source, attempt, edit budget)
-  spec before = diagram
-  names = order.variables.map(variable => source.variables[variable])
-  written = written_terms(source, order, form)
-  found = find_rule(diagram, goal, written, names, form, effort)
-  prove if written is some(own) { not is_shorter(own, found.terms) }
-  rule = restore_order(found, order, source.variables)
-  proof same_case_is_required_alike(source, order)
-  proof restoring_keeps_claims(
-    order,
-    found,
-    rule,
-    case => required_by(before, goal, case),
-    case => required(source, case),
+  prepared = prepare(
+    source.variables,
+    filled_cell_count(source),
+    () => groups_of(source),
+    (edit diagram, order, edit budget) => goal_of(edit diagram, source, order, edit budget),
   )
-  rule
+
+  proof same_case_is_required_alike(source, prepared.order)
+  proof rules_carry_over(prepared, case => required(source, case))
+  written = written_terms(source, prepared.order, form)
+  prepared.simplify(source.variables, written, form, effort)
 }
 
 // Returns the cases that the table gives as true and as false, unless it has to be refused.
-fn goal_of(edit diagram: Diagram, source: Table, attempt: Attempt, edit budget: Budget) -> Goal {
-  proved require is_well_formed(source) and attempt.order.variables.size == source.variables.size
+fn goal_of(edit diagram: Diagram, source: Table, order: Order, edit budget: Budget) -> Goal {
+  proved require is_well_formed(source) and order.variables.size == source.variables.size
   proved require diagram.variable_count == source.variables.size
   claim diagram.extends(old diagram)
   claim if fails TableError(problem) { is_real(source, problem) and not is_acceptable(source) }
   claim if succeeds { is_acceptable(source) and is_consistent(diagram, result) }
   claim if succeeds {
     every case: [Bool] {
-      required_by(diagram, result, case) == required(source, attempt.order.by_variable(case))
+      required_by(diagram, result, case) == required(source, order.by_variable(case))
     }
   }
 
-  order = attempt.order
   possible = possible_cases(edit diagram, source.variables, order, edit budget)
   var wanted = cases_given_as(edit diagram, source.rows, :yes, possible, order, edit budget)
   var unwanted = cases_given_as(edit diagram, source.rows, :no, possible, order, edit budget)
@@ -152,7 +126,7 @@ fn goal_of(edit diagram: Diagram, source: Table, attempt: Attempt, edit budget: 
     only_values_count(source, order.by_variable(order.by_level(case)), case)
   }
 
-  Goal { wanted, unwanted, bound: attempt.bound_for(possible) }
+  Goal { wanted, unwanted, bound: possible }
 }
 
 // Returns the case of a set that a full table would list first, whatever the diagram's order is.

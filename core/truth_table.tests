@@ -1,5 +1,7 @@
 import random
+import ../search/ordering { Attempt }
 import ./helpers { every_case }
+import ./pipeline { prepare_by }
 
 const effort = 1_000_000
 
@@ -92,7 +94,13 @@ test "a table is refused or obeyed, as a search of its rows says" (
 // Returns the length of a table's shortest rule, or the reason that it's refused.
 fn outcome_in_order(source: Table, order: Order, form: Form) -> Text {
   attempt = Attempt { order, steps: effort, turn: :by_groups }
-  rule = simplify_in_order(source, attempt, form, effort) catch TableError(e) { return e.text() }
+  prepared = prepare_by(attempt, (edit diagram, _, edit budget) => {
+    goal_of(edit diagram, source, order, edit budget)
+  }) catch TableError(e) {
+    return e.text()
+  }
+
+  rule = prepared.simplify(source.variables, written_terms(source, order, form), form, effort)
   "{rule.terms.size} {rule.terms.sum(term => term.size)} {rule.is_shortest}"
 }
 

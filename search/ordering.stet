@@ -3,7 +3,6 @@
 // and two guesses take turns, with more steps in each round, until one of them builds the diagram.
 
 import ../core/comparison { Value }
-import ../core/diagram { Cases, all_cases }
 import ../core/number { is_less }
 import ../core/order { Order }
 import ../core/subjects { Compared, subjects_of }
@@ -12,7 +11,8 @@ import ./gather { Group, gather }
 
 pub type Turn = given | by_subject | by_groups
 
-// A try at building a diagram, which may take this many steps.
+// A try at building a diagram, which may take this many steps. If its order has a long scale
+// sorted by number, the goal gets a bound, as `Goal` explains.
 pub data Attempt { order: Order, steps: Size, turn: Turn, has_sorted_scale: Bool = false }
 
 // It has enough steps for a diagram that's about as large as its input.
@@ -29,11 +29,6 @@ pub fn Attempt.next(self, variables: [Text], groups: [Group]) -> Attempt {
     :by_subject => by_groups(variables, groups, @steps)
     :by_groups => as_given(variables.size, 4 * @steps)
   }
-}
-
-// Returns the bound for a goal, which `Goal` explains.
-pub fn Attempt.bound_for(self, possible: Cases) -> Cases {
-  if @has_sorted_scale { possible } else { all_cases }
 }
 
 fn as_given(variable_count: Size, steps: Size) -> Attempt {
