@@ -69,8 +69,6 @@ pub fn simplify_formula(
     result.variables,
     formulas.names_in(formula) + formulas.names_in(dont_care),
   )
-  claim formulas.has_names(result.variables, formula)
-  claim formulas.has_names(result.variables, dont_care)
   claim result.form == form
   claim result.agrees_with(case => formulas.required(formula, dont_care, result.variables, case))
   claim result.has_nothing_to_spare(

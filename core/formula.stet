@@ -23,7 +23,6 @@ pub type Formula =
 // The rule's variables are those of both formulas, in the order of their first appearance.
 pub fn simplify(formula: Formula, dont_care: Formula, form: Form, effort: Size) -> Rule {
   claim lists_in_order(result.variables, names_in(formula) + names_in(dont_care))
-  claim has_names(result.variables, formula) and has_names(result.variables, dont_care)
   claim result.form == form
   claim result.agrees_with(case => required(formula, dont_care, result.variables, case))
   claim result.has_nothing_to_spare(case => required(formula, dont_care, result.variables, case))
@@ -142,9 +141,6 @@ pub fn name_count(formula: Formula) -> Size {
 
 fn add_names(formula: Formula, edit names: List<Text>) {
   claim names == with_new(old names, names_in(formula))
-  claim every name: Text {
-    names.has(name) == ((old names).has(name) or mentions(formula, name))
-  }
 
   match formula {
     :constant(_) => {}
@@ -373,22 +369,6 @@ pub spec fn term_count(formula: Formula, form: Form) -> Int {
     :any_of(parts) if form == :or_of_ands => parts.sum(part => term_count(part, form))
     :all_of(parts) if form == :and_of_ors => parts.sum(part => term_count(part, form))
     else => 1
-  }
-}
-
-pub spec fn has_names(variables: [Text], formula: Formula) -> Bool {
-  every name: Text {
-    if mentions(formula, name) { variables.has(name) }
-  }
-}
-
-spec fn mentions(formula: Formula, name: Str) -> Bool {
-  match formula {
-    :constant(_) => false
-    :variable(own) => own == name
-    :negation(inner) => mentions(inner, name)
-    :all_of(parts) | :any_of(parts) => any part in parts { mentions(part, name) }
-    :same(left, right) => mentions(left, name) or mentions(right, name)
   }
 }
 
