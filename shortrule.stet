@@ -7,6 +7,9 @@ import scan
 import ./core/asking
 import ./core/comparison
 import ./core/formula as formulas
+import ./core/formula/simplify as formula_rules
+import ./core/formula/term_list { is_term_list, term_count }
+import ./core/formula/variables { lists_in_order, name_count, names_in }
 import ./core/number
 import ./core/rule as rules
 import ./core/terms
@@ -65,10 +68,7 @@ pub fn simplify_formula(
   form: Form = :or_of_ands,
   effort: Size? = none,
 ) -> Rule {
-  claim formulas.lists_in_order(
-    result.variables,
-    formulas.names_in(formula) + formulas.names_in(dont_care),
-  )
+  claim lists_in_order(result.variables, names_in(formula) + names_in(dont_care))
   claim result.form == form
   claim result.agrees_with(case => formulas.required(formula, dont_care, result.variables, case))
   claim result.has_nothing_to_spare(
@@ -80,12 +80,12 @@ pub fn simplify_formula(
     )
   }
 
-  claim if formulas.is_term_list(formula, form) {
-    result.is_no_longer_than(formulas.term_count(formula, form), formulas.names_in(formula).size)
+  claim if is_term_list(formula, form) {
+    result.is_no_longer_than(term_count(formula, form), names_in(formula).size)
   }
 
-  steps = effort else effort_for(formulas.name_count(formula) + formulas.name_count(dont_care))
-  formulas.simplify(formula, dont_care, form, steps)
+  steps = effort else effort_for(name_count(formula) + name_count(dont_care))
+  formula_rules.simplify(formula, dont_care, form, steps)
 }
 
 // Returns a short rule that gives what the table does in every case that matters. It refuses a

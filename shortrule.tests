@@ -65,8 +65,8 @@ test effort_for {
 }
 
 test "an input's size is its names with their repeats, or its cells that aren't dashes" {
-  expect formulas.name_count(parse_formula("a and not (a == b) or true -> c")) == 4
-  expect formulas.name_count(parse_formula("n > 1 or n == null")) == 2
+  expect name_count(parse_formula("a and not (a == b) or true -> c")) == 4
+  expect name_count(parse_formula("n > 1 or n == null")) == 2
   expect tables.filled_cell_count(parse_table("a b | x\n1 1 | 1\n0 - | -\nelse | 0")) == 3
 }
 
