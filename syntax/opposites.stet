@@ -1,118 +1,83 @@
 // Chooses the negated comparisons that print with the opposite operator, as `age < 65` does for
 // `not (age >= 65)`.
+//
+// A literal is inexact if its opposite would answer differently for some value. If `age` is null,
+// `not (age < 18)` is true, but `age >= 18` is false. It keeps its `not` unless each such value is
+// settled, which means that the rule's answer is the same either way.
 
-import ../core/comparison { Comparison, Value, sample_values }
-import ../core/rule { Form, Rule }
-import ../core/subjects { subjects_of }
+import ../core/rule { Rule }
+import ../core/subjects { Compared, subjects_of }
 import ../core/terms { Literal, Term }
-import ./names { comparison_in, opposite_name }
+import ./names { opposite_name }
+import ./non_numbers { NonNumber, non_numbers_of }
+import ./sorted_terms { SortedTerms }
+
+// How a comparison prints when it's negated. It has no `opposite` if it always keeps its `not`.
+data Negation { subject: Text, opposite: Text?, is_inexact: Bool }
 
 pub type Opposites {
-  // These have an item for each of the rule's variables.
-  comparisons: List<Comparison?>,
-  names: List<Text?>,
-
-  // For each subject, samples of the nulls and texts that it can hold.
-  non_numbers: Map<Text, List<Value>>,
-
-  // A term decides the rule's answer when all of its literals are met. For each subject that has an
-  // inexact literal, this has the rule's literals that each of its nulls and texts meets.
-  met: Map<Text, List<Term>> = Map(),
-
-  // The terms whose meaning no opposite can change, so that others can rely on them, in order.
-  exact_terms: List<Term> = [],
+  negations: List<Negation?>,               // For each variable, or none for a plain one.
+  non_numbers: Map<Text, List<NonNumber>>,  // For each subject that has an inexact literal.
+  exact_terms: SortedTerms,                 // No opposite can change what these terms mean.
 }
 
 pub fn Opposites.new(rule: Rule) -> Opposites {
-  irrelevant = Set.of(rule.irrelevant())
-  names = rule.variables.map(name => {
-    opposite = try opposite_name(name)
-    if irrelevant.has(opposite) { none } else { opposite }
-  })
+  subjects = subjects_of(rule.variables)
+  negations = negations_of(rule, subjects)
 
-  var non_numbers = Map<Text, List<Value>>()
-  for subject, own in subjects_of(rule.variables) {
-    samples = sample_values(own.map(each => each.comparison.constant)).keys()
-    non_numbers[subject] = samples.filter(value => value is not :number(_))
-  }
-
-  comparisons = rule.variables.map(comparison_in)
-  var found = Opposites { comparisons, names, non_numbers }
-  var used = Set<Literal>(), met = Map<Text, List<Term>>()
+  var used = Set<Literal>(), non_numbers = Map<Text, List<NonNumber>>()
   for term in rule.terms { used.extend(term) }
-  for subject, own in used.keys().sorted().group_by(each => found.subject_of(each)) {
-    if subject is some(name) and own.any(each => found.is_inexact(each)) {
-      met[name] = found.literals_met(name, own, rule.form)
+  for subject, own in subjects {
+    negated = own.map(each => Literal { variable: each.variable, value: false })
+    if negated.any(literal => used.has(literal) and is_inexact(negations, literal)) {
+      non_numbers[subject] = non_numbers_of(own, used, rule.form)
     }
   }
 
-  found.met = met
-  if not found.met.is_empty() {
-    found.exact_terms = rule.terms.filter(term => not term.any(each => found.is_inexact(each)))
-    found.exact_terms.sort()
-  }
-
-  found
+  // Most rules have nothing to settle, and needn't pay for an index.
+  terms: [Term] = if non_numbers.is_empty() { [] } else { rule.terms }
+  exact_terms = terms.filter(term => not term.any(each => is_inexact(negations, each)))
+  Opposites { negations, non_numbers, exact_terms: SortedTerms.new(exact_terms) }
 }
-
-// Returns those of a subject's literals that each of its nulls and texts meets. Values that meet
-// the same ones count once, and those that meet the fewest come first, as the hardest to settle.
-fn Opposites.literals_met(self, subject: Str, own: [Literal], form: Form) -> List<Term> {
-  by_value = @non_numbers[subject].map(value => {
-    own.filter(each => {
-      @comparisons[each.variable] is some(comparison)
-        and (comparison.holds(value) == each.value) == (form == :or_of_ands)
-    })
-  })
-
-  Set.of(by_value).keys().sorted_by(literals => literals.size)
-}
-
-fn Opposites.subject_of(self, literal: Literal) -> Str? { @comparisons[literal.variable]?.subject }
 
 // Returns the comparison to print in place of a term's literal, or none if it prints as it is.
 pub fn Opposites.name_for(self, literal: Literal, term: [Literal]) -> Text? {
   if literal.value { return none }
-  name = try @names[literal.variable]
-  if not @is_inexact(literal) { return name }
-
-  subject = try @subject_of(literal)
-  exact = term.filter(each => @subject_of(each) == subject and not @is_inexact(each))
-  if @met[subject].all(met => @is_settled(term, exact, met)) { name } else { none }
+  negation = try @negations[literal.variable]
+  if negation.is_inexact and not @is_settled(negation.subject, term) { return none }
+  negation.opposite
 }
 
-// Returns whether the opposite would answer differently for some value. If `age` is null,
-// `not (age < 18)` is true, but `age >= 18` is false.
-fn Opposites.is_inexact(self, literal: Literal) -> Bool {
-  if literal.value or @names[literal.variable] is none { return false }
-  @comparisons[literal.variable] is some(own)
-    and own.operator is not :equal | :unequal
-    and not @non_numbers[own.subject].is_empty()
+// Returns true if each null or text of a subject either fails one of the term's exact literals, or
+// lets one exact term decide whenever the rest of this term would. Looking at several terms
+// together could take as long as a new search.
+fn Opposites.is_settled(self, subject: Str, term: [Literal]) -> Bool {
+  exact = term.filter(each => {
+    @negations[each.variable]?.subject == subject and not is_inexact(@negations, each)
+  })
+
+  @non_numbers[subject].all(value => {
+    exact.any(each => not value.met.has(each)) or @exact_terms.has_one_within(term + value.met)
+  })
 }
 
-// Returns true if a subject's inexact literals in this term make no difference when its value meets
-// these literals. Either one of its `exact` ones stops the term from deciding, or an exact term
-// decides whenever the rest of this one would. Looking at several terms together could take as long
-// as a new search.
-fn Opposites.is_settled(self, term: [Literal], exact: [Literal], met: [Literal]) -> Bool {
-  exact.any(each => not met.has(each)) or has_term_within(@exact_terms, 0, (term + met).sorted())
-}
-
-// Returns whether some term has only these literals after its first `depth`, which all of the terms
-// share. Everything is sorted, so the terms that go on with any other literal are skipped together.
-fn has_term_within(terms: [Term], depth: Size, literals: [Literal]) -> Bool {
-  var rest = terms, allowed = literals
-  while rest.first() is some(term) {
-    next = term.get(depth) else return true
-    allowed = allowed[allowed.partition_point(each => each < next)..]
-    literal = allowed.first() else return false
-    end = rest.partition_point(each => each[depth] <= literal)
-    start = rest[..end].partition_point(each => each[depth] < literal)
-
-    // allow(may-not-terminate): Each level has fewer literals.
-    if has_term_within(rest[start..end], depth + 1, allowed[1..]) { return true }
-    rest = rest[end..]
+fn negations_of(rule: Rule, subjects: Map<Text, List<Compared>>) -> List<Negation?> {
+  irrelevant = Set.of(rule.irrelevant())
+  var negations = List<Negation?>.filled(rule.variables.size, none)
+  for subject, own in subjects {
+    holds_non_numbers = own.any(each => each.comparison.constant is not :number(_))
+    for each in own {
+      name = opposite_name(rule.variables[each.variable])
+      opposite = if name is some(text) and irrelevant.has(text) { none } else { name }
+      is_limit = each.comparison.operator is not :equal | :unequal
+      is_inexact = opposite is not none and is_limit and holds_non_numbers
+      negations[each.variable] = Negation { subject, opposite, is_inexact }
+    }
   }
 
-  false
+  negations
+}
+
+fn is_inexact(negations: [Negation?], literal: Literal) -> Bool {
+  not literal.value and negations[literal.variable]?.is_inexact == true
 }

@@ -9,8 +9,8 @@ test "a term within some literals is found just when a plain search finds one" (
   first: List<(Variable, Bool)>,
   second: List<(Variable, Bool)>,
 ) {
-  terms = drawn.map(pairs => term_from(pairs)).sorted()
-  literals = (term_from(first) + term_from(second)).sorted()
-  expect has_term_within(terms, 0, literals)
+  terms = drawn.map(pairs => term_from(pairs))
+  literals = term_from(first) + term_from(second)
+  expect SortedTerms.new(terms).has_one_within(literals)
     == terms.any(term => term.all(each => literals.has(each)))
 }
