@@ -1,12 +1,9 @@
-import ./core/helpers { every_case, term_of }
+import ./core/helpers { evaluate, every_case, term_of }
+import ./tests/shorthands { simplified }
 
 const a = Formula.variable("a")
 const b = Formula.variable("b")
 const c = Formula.variable("c")
-
-fn simplified(formula: Str, dont_care: Str = "false", form: Form = :or_of_ands) -> Text {
-  simplify_formula(parse_formula(formula), parse_formula(dont_care), form).text()
-}
 
 test "a variable that makes no difference is listed as irrelevant" {
   rule = simplify_formula(parse_formula("a and b or a and not b"))
@@ -49,7 +46,7 @@ test "a rule that's always the same is a constant" {
 
 test "if no case matters, a rule has no terms" {
   expect simplified("a", dont_care: "true") == "false"
-  expect simplified("a", dont_care: "true", form: :and_of_ors) == "true"
+  expect simplified("a", form: :and_of_ors, dont_care: "true") == "true"
 }
 
 test "a table's text becomes a rule, unless it contradicts itself" {
@@ -88,17 +85,6 @@ fn formula_of(steps: [Step]) -> Formula {
   }
 
   :any_of(stack)
-}
-
-fn evaluate(formula: Formula, names: [Text], case: [Bool]) -> Bool {
-  match formula {
-    :constant(value) => value
-    :variable(name) => case[names.find(name) else panic("the rule lacks a variable")]
-    :negation(inner) => not evaluate(inner, names, case)
-    :all_of(parts) => parts.all(part => evaluate(part, names, case))
-    :any_of(parts) => parts.any(part => evaluate(part, names, case))
-    :same(left, right) => evaluate(left, names, case) == evaluate(right, names, case)
-  }
 }
 
 test "a rule and its text agree with the formula wherever that matters" (

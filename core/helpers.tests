@@ -1,7 +1,9 @@
 // Plain, slow ways to look at every case, for other tests to compare with.
 
 import ./diagram { Cases, Diagram, all_cases, no_cases }
+import ./formula { Formula }
 import ./terms { Literal, Term }
+import ./truth_table { Outcome, Row }
 
 // Case number n gives variable v the value of bit v of n.
 pub fn every_case(variable_count: Size) -> List<List<Bool>> {
@@ -70,4 +72,37 @@ pub fn every_term(variable_count: Size) -> List<Term> {
   }
 
   terms
+}
+
+// The terms match every wanted case of five variables and no unwanted one, and none of them or of
+// their literals can be dropped.
+pub fn expect_tight_cover(terms: [Term], wanted: u64, unwanted: u64) {
+  expect members_matching(terms, 5) & (wanted | unwanted) == wanted
+  for at, term in terms {
+    expect members_matching(terms[..at] + terms[at + 1..], 5) & wanted != wanted
+    for dropped in 0..term.size {
+      expect members_matching([term[..dropped] + term[dropped + 1..]], 5) & unwanted != 0
+    }
+  }
+}
+
+// Returns a formula's answer in a case, which has a value for each of `names`.
+pub fn evaluate(formula: Formula, names: [Text], case: [Bool]) -> Bool {
+  match formula {
+    :constant(value) => value
+    :variable(name) => case[names.find(name) else panic("that isn't one of the names")]
+    :negation(inner) => not evaluate(inner, names, case)
+    :all_of(parts) => parts.all(part => evaluate(part, names, case))
+    :any_of(parts) => parts.any(part => evaluate(part, names, case))
+    :same(left, right) => evaluate(left, names, case) == evaluate(right, names, case)
+  }
+}
+
+// Returns the outcomes of the rows that list a case.
+pub fn outcomes_for(rows: [Row], case: [Bool]) -> List<Outcome> {
+  listing = rows.filter(row => {
+    every at, cell in row.cells { cell == :either or (cell == :yes) == case[at] }
+  })
+
+  listing.map(row => row.outcome)
 }

@@ -1,5 +1,5 @@
 import random
-import ./helpers { members_matching, set_of, term_of }
+import ./helpers { expect_tight_cover, set_of, term_of }
 
 type Variable = Int where 0 <= it < 5
 
@@ -28,15 +28,7 @@ test "any proposal ends up right, with nothing to spare" (
   wanted = u64(values & cares)
   unwanted = u64(~values & cares)
   proposal = junk.map(pairs => pairs.map(((variable, value)) => Literal { variable, value }))
-  terms = tightened(5, wanted, unwanted, proposal)
-  expect members_matching(terms, 5) & cares == wanted
-
-  for at, term in terms {
-    expect members_matching(terms[..at] + terms[at + 1..], 5) & wanted != wanted
-    for dropped in 0..term.size {
-      expect members_matching([term[..dropped] + term[dropped + 1..]], 5) & unwanted != 0
-    }
-  }
+  expect_tight_cover(tightened(5, wanted, unwanted, proposal), wanted, unwanted)
 }
 
 // Terms over separate variables make a diagram with at most one node for each variable.

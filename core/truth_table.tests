@@ -1,6 +1,6 @@
 import random
 import ../search/ordering { Attempt }
-import ./helpers { every_case }
+import ./helpers { every_case, outcomes_for }
 import ./pipeline { prepare_by }
 
 const effort = 1_000_000
@@ -59,14 +59,6 @@ test "a table of the wrong shape is refused" {
 test "a table needs no variables" {
   expect simplify(Table { variables: [], rows: [row("", :yes)] }, each(Form.all), effort).text()
     == "true"
-}
-
-fn outcomes_for(rows: [Row], case: [Bool]) -> List<Outcome> {
-  listing = rows.filter(row => {
-    every at, cell in row.cells { cell == :either or (cell == :yes) == case[at] }
-  })
-
-  listing.map(row => row.outcome)
 }
 
 test "a table is refused or obeyed, as a search of its rows says" (

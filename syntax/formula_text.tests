@@ -1,11 +1,8 @@
+import ./helpers { problem_with }
+
 const a = Formula.variable("a")
 const b = Formula.variable("b")
 const c = Formula.variable("c")
-
-fn problem_with(text: Str) -> Text {
-  _ = parse(text) catch e { return "{e.line}:{e.column} {e.message}" }
-  "none"
-}
 
 test "operators bind in the order not, ==, and, or, ->" {
   expect parse("a or b and not c") == :any_of([a, :all_of([b, :negation(c)])])
@@ -51,16 +48,16 @@ test "a comparison stands wherever a name can" {
 
 test "a comparison of any other shape is refused, with its place" {
   no_operand = "expected a variable, true, false or an opening parenthesis"
-  expect problem_with("18 <= age") == "1:1 {no_operand}"
-  expect problem_with("a < b") == "1:5 expected a number after <"
-  expect problem_with(`plan < "pro"`) == "1:8 expected a number after <"
-  expect problem_with("age > null") == "1:7 expected a number after >"
-  expect problem_with("n > 1.") == "1:7 expected a digit"
-  expect problem_with("n > 1e3") == "1:6 expected the end of the number"
-  expect problem_with(`plan == "pro` + each("", "\n\"", `""`))
+  expect problem_with(parse, "18 <= age") == "1:1 {no_operand}"
+  expect problem_with(parse, "a < b") == "1:5 expected a number after <"
+  expect problem_with(parse, `plan < "pro"`) == "1:8 expected a number after <"
+  expect problem_with(parse, "age > null") == "1:7 expected a number after >"
+  expect problem_with(parse, "n > 1.") == "1:7 expected a digit"
+  expect problem_with(parse, "n > 1e3") == "1:6 expected the end of the number"
+  expect problem_with(parse, `plan == "pro` + each("", "\n\"", `""`))
     == "1:9 this text has no closing quote on its line"
-  expect problem_with(each("null and a", "Null == a")) == "1:1 {no_operand}"
-  expect problem_with("`age` > 18") == "1:7 expected an operator or the end"
+  expect problem_with(parse, each("null and a", "Null == a")) == "1:1 {no_operand}"
+  expect problem_with(parse, "`age` > 18") == "1:7 expected an operator or the end"
 }
 
 test "every name reads back as it was spelled" (name: Text) {
@@ -69,18 +66,18 @@ test "every name reads back as it was spelled" (name: Text) {
 
 test "a mistake is reported with its place" {
   no_operand = "expected a variable, true, false or an opening parenthesis"
-  expect problem_with("") == "1:1 {no_operand}"
-  expect problem_with("a and\n  or b") == "2:3 {no_operand}"
-  expect problem_with("¬a") == "1:1 {no_operand}"
-  expect problem_with("a b") == "1:3 expected an operator or the end"
-  expect problem_with("(a or b") == "1:8 expected an operator or a closing parenthesis"
-  expect problem_with("a == b == c") == "1:8 a chain of comparisons needs parentheses"
-  expect problem_with("a or `b") == "1:6 this name has no closing backtick"
+  expect problem_with(parse, "") == "1:1 {no_operand}"
+  expect problem_with(parse, "a and\n  or b") == "2:3 {no_operand}"
+  expect problem_with(parse, "¬a") == "1:1 {no_operand}"
+  expect problem_with(parse, "a b") == "1:3 expected an operator or the end"
+  expect problem_with(parse, "(a or b") == "1:8 expected an operator or a closing parenthesis"
+  expect problem_with(parse, "a == b == c") == "1:8 a chain of comparisons needs parentheses"
+  expect problem_with(parse, "a or `b") == "1:6 this name has no closing backtick"
 }
 
 test "parentheses can nest 500 deep, and no deeper" {
   expect parse("(".repeat(500) + "a" + ")".repeat(500)) == a
-  expect problem_with("(".repeat(501)) == "1:502 parentheses are nested more than 500 deep"
+  expect problem_with(parse, "(".repeat(501)) == "1:502 parentheses are nested more than 500 deep"
 }
 
-test "no text makes the parser panic" (text: Text) { _ = problem_with(text) }
+test "no text makes the parser panic" (text: Text) { _ = problem_with(parse, text) }

@@ -1,7 +1,4 @@
-fn problem_with(text: Str) -> Text {
-  _ = parse(text) catch e { return "{e.line}:{e.column} {e.message}" }
-  "none"
-}
+import ./helpers { problem_with }
 
 test "a table has a heading, rows, comments and an else row" {
   text = """
@@ -24,8 +21,8 @@ test "a heading can have comparisons" {
   expect parse(
     `age<18  plan == "a | b # c" member t != -1 n == null | cost > 0 # A note.`
   ).variables == ["age < 18", `plan == "a | b # c"`, "member", "t != -1", "n == null"]
-  expect problem_with("n > 1e3 | x") == "1:6 expected the end of the number"
-  expect problem_with(each("a n >\n1 | 1", "a n # A note.\n> 1 | x"))
+  expect problem_with(parse, "n > 1e3 | x") == "1:6 expected the end of the number"
+  expect problem_with(parse, each("a n >\n1 | 1", "a n # A note.\n> 1 | x"))
     == "1:3 a comparison in a heading has to be on one line"
 }
 
@@ -34,11 +31,11 @@ test "digits and dashes need no spaces between them" {
 }
 
 test "the heading and each row are one line" {
-  expect problem_with("a\nb | x\n1 0 | 1") == "1:2 expected a variable or a |"
-  expect problem_with("a b | x 1 0 | 1") == "1:8 expected the end of the line"
-  expect problem_with("a b | x\n1 0 | 1 0 1 | 0") == "2:8 expected the end of the line"
-  expect problem_with("a b | x\n0 # 1 | 1\n1 | 0") == "2:2 expected a cell or a |"
-  expect problem_with("a b | x\nelse\n| 0") == "2:5 expected a |"
+  expect problem_with(parse, "a\nb | x\n1 0 | 1") == "1:2 expected a variable or a |"
+  expect problem_with(parse, "a b | x 1 0 | 1") == "1:8 expected the end of the line"
+  expect problem_with(parse, "a b | x\n1 0 | 1 0 1 | 0") == "2:8 expected the end of the line"
+  expect problem_with(parse, "a b | x\n0 # 1 | 1\n1 | 0") == "2:2 expected a cell or a |"
+  expect problem_with(parse, "a b | x\nelse\n| 0") == "2:5 expected a |"
 }
 
 test "a row with no result doesn't take one from the next line" {
@@ -54,15 +51,17 @@ test "without an else row, nothing is assumed about unlisted cases" {
 }
 
 test "a mistake is reported with its place" {
-  expect problem_with("") == "1:1 expected a variable or a |"
-  expect problem_with("1 0 | 1") == "1:1 expected a variable or a |"
-  expect problem_with("a b |\n1 0 | 1") == "1:6 expected a name for the result"
-  expect problem_with("a b | x\n1 0 | 1\n1 | 0") == "3:1 expected 2 cells, and found 1"
-  expect problem_with("a b | x\n1 2 | 1") == "2:3 expected 1, 0, yes, no, true, false or a dash"
-  expect problem_with("a b | x\n1 0 |") == "2:6 expected 1, 0, yes, no, true, false or a dash"
-  expect problem_with("a | x\nelse | 0\n1 | 1") == "3:1 the else row has to come last"
+  expect problem_with(parse, "") == "1:1 expected a variable or a |"
+  expect problem_with(parse, "1 0 | 1") == "1:1 expected a variable or a |"
+  expect problem_with(parse, "a b |\n1 0 | 1") == "1:6 expected a name for the result"
+  expect problem_with(parse, "a b | x\n1 0 | 1\n1 | 0") == "3:1 expected 2 cells, and found 1"
+  expect problem_with(parse, "a b | x\n1 2 | 1")
+    == "2:3 expected 1, 0, yes, no, true, false or a dash"
+  expect problem_with(parse, "a b | x\n1 0 |")
+    == "2:6 expected 1, 0, yes, no, true, false or a dash"
+  expect problem_with(parse, "a | x\nelse | 0\n1 | 1") == "3:1 the else row has to come last"
 }
 
 test "no text makes the parser panic" (text: Text) {
-  _ = problem_with(each("", "a b | x\n") + text)
+  _ = problem_with(parse, each("", "a b | x\n") + text)
 }

@@ -3,6 +3,8 @@
 
 import random { Rng }
 import shortrule { Cell, Form, Formula, Literal, Outcome, Row, Rule, Table, Value, ValueError }
+import ../core/helpers { evaluate, outcomes_for }
+import ./shorthands { pick }
 
 type Held = tenths(Int) | text(Text) | null
 
@@ -12,8 +14,6 @@ data Column { name: Text, subject: Text, operator: Text = "", constant: Held? = 
 const subjects: List<Text> = ["x", "y"]
 const operators: List<Text> = ["==", "!=", "<", "<=", ">", ">="]
 const texts: List<Text> = ["", "x", "X", "1"]
-
-fn pick<T: Copy>(edit rng: Rng, choices: [T]) -> T { choices[rng.below(choices.size)] }
 
 fn written(value: Held) -> Text {
   match value {
@@ -128,17 +128,6 @@ fn random_formula(edit rng: Rng, names: [Text], depth: Size) -> Formula {
   }
 }
 
-fn evaluate(formula: Formula, names: [Text], case: [Bool]) -> Bool {
-  match formula {
-    :constant(value) => value
-    :variable(name) => case[names.find(name) else panic("that isn't a name")]
-    :negation(inner) => not evaluate(inner, names, case)
-    :all_of(parts) => parts.all(part => evaluate(part, names, case))
-    :any_of(parts) => parts.any(part => evaluate(part, names, case))
-    :same(left, right) => evaluate(left, names, case) == evaluate(right, names, case)
-  }
-}
-
 // Returns a formula that means the same, and has all of these names in this order.
 fn with_names(formula: Formula, names: [Text]) -> Formula {
   :all_of([:any_of(names.map(name => Formula.variable(name)) + [:constant(true)]), formula])
@@ -188,14 +177,6 @@ fn refused_case(source: Table) -> List<Bool>? {
   }
 
   none
-}
-
-fn outcomes_for(rows: [Row], case: [Bool]) -> List<Outcome> {
-  listing = rows.filter(row => {
-    every at, cell in row.cells { cell == :either or (cell == :yes) == case[at] }
-  })
-
-  listing.map(row => row.outcome)
 }
 
 test "a table is refused for its first bad case that's possible, or else obeyed" (

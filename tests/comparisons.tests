@@ -1,10 +1,7 @@
 // Examples of formulas and tables with comparisons.
 
 import shortrule { Form, parse_formula, parse_table, simplify_formula, simplify_table }
-
-fn simplified(formula: Str, form: Form = :or_of_ands, effort: Size? = none) -> Text {
-  simplify_formula(parse_formula(formula), form: form, effort: effort).text()
-}
+import ./shorthands { simplified }
 
 test "comparisons of one subject simplify each other, also in backticks" {
   rule = simplify_formula(

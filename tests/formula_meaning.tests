@@ -4,6 +4,7 @@
 import random { Rng }
 import shortrule { Form }
 import ../core/helpers { every_case }
+import ./shorthands { pick }
 
 type Operator = implies | either | both | equals | differs
 type Token = name(Size) | constant(Bool) | negation | operator(Operator) | open | close
@@ -73,8 +74,6 @@ fn spellings(token: Token) -> List<Text> {
     :close => [")"]
   }
 }
-
-fn pick<T: Copy>(edit rng: Rng, choices: [T]) -> T { choices[rng.below(choices.size)] }
 
 // Only a word and a symbol can do without a space between them.
 fn text_of(edit rng: Rng, tokens: [Token]) -> Text {

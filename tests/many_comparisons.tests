@@ -2,10 +2,9 @@
 
 import random
 import shortrule { Cell, Row, Table, parse_formula, simplify_formula, simplify_table }
+import ./shorthands { simplified }
 
 fn any_of(count: Size, term: fn(Size) -> Text) -> Text { List.filled_by(count, term).join(" or ") }
-
-fn simplified(formula: Str) -> Text { simplify_formula(parse_formula(formula)).text() }
 
 test "a hundred bands join into one" {
   expect simplified(any_of(100, n => "x >= {n} and x < {n + 1}")) == "x >= 0 and x < 100"

@@ -1,10 +1,7 @@
 // Examples of how a negated comparison prints.
 
 import shortrule { Form, Formula, parse_formula, simplify_formula }
-
-fn simplified(formula: Str, form: Form = :or_of_ands, effort: Size? = none) -> Text {
-  simplify_formula(parse_formula(formula), form: form, effort: effort).text()
-}
+import ./shorthands { simplified }
 
 test "a negated comparison prints with the opposite operator, and only the text changes" {
   formula = parse_formula(`not (age < 18 or age >= 65 or country != "US") and not banned`)

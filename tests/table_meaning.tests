@@ -2,6 +2,7 @@
 
 import random { Rng }
 import shortrule { Cell, Outcome, Row, Table }
+import ./shorthands { pick }
 
 // Each name, and a way to write it. Some would mean something else in a row.
 const columns: List<(Text, Text)> = [
@@ -16,8 +17,6 @@ const for_yes: List<Text> = ["1", "yes", "true", "YES", "True"]
 const for_no: List<Text> = ["0", "no", "false", "No", "FALSE"]
 const gaps: List<Text> = [" ", "   ", "\t"]
 const line_ends: List<Text> = ["\n", "\r\n", "\n\n", " # 1 0 | 1\n", "#`\n# else | 0\n"]
-
-fn pick<T: Copy>(edit rng: Rng, choices: [T]) -> T { choices[rng.below(choices.size)] }
 
 fn cell_word(edit rng: Rng, cell: Cell) -> Text {
   match cell {
