@@ -1,21 +1,16 @@
 // Times the printing of large rules whose subjects can be null or a text, in a built program.
 import shortrule { Form, parse_formula, simplify_formula }
-
-fn pairs(count: Size) -> Text { List.filled_by(count, n => "a{n} and b{n}").join(" or ") }
+import ./support/checks { check, timed }
+import ./support/inputs { any_of, pairs }
 
 fn check_largest() {
   formula = parse_formula("not (age < 18) and member or {pairs(16)}")
   rule = simplify_formula(formula, parse_formula("age == null"), :and_of_ors)
-  start = Clock.monotonic()
-  text = rule.text()
-  elapsed = Clock.monotonic() - start
-  Console.print("{rule.terms.size} terms: {elapsed}")
-  if rule.terms.size != 131_072 { panic("that isn't the expected rule") }
+  check("the largest rule", rule, rule.terms.size == 131_072)
+  text = timed("printing it", 2s, () => rule.text())
   if text.count("not (age < 18)") != 65_536 or text.contains("age >= 18") {
     panic("that isn't the expected text")
   }
-
-  if elapsed >= 2s { panic("that took too long") }
 }
 
 // Finding a rule takes time in proportion to its size, and several times more than printing it.
@@ -42,7 +37,7 @@ fn main() {
   check_in_proportion("an unsettled null", "not age < 18 and b or age == null and c", "false")
   check_in_proportion("two subjects", "not x < 1 and b or not y > 2", "x == null or y == null")
 
-  texts = List.filled_by(100, n => "age == \"t{n}\"").join(" or ")
+  texts = any_of(100, n => "age == \"t{n}\"")
   check_in_proportion("many texts", "not age < 18 and b or c", texts)
   check_largest()
 }

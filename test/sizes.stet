@@ -1,6 +1,8 @@
 // Runs large inputs through a built program, from their text, and checks every row.
 import random
 import shortrule { Form, Rule }
+import ./support/checks { check }
+import ./support/inputs { pairs }
 
 data Observation { case: List<Bool>, result: Bool }
 
@@ -23,11 +25,6 @@ fn full_table(width: Size, result_of: fn([Bool]) -> Bool) -> List<Observation> {
     case = List.filled_by(width, variable => (number >> variable) & 1 == 1)
     Observation { result: result_of(case), case }
   })
-}
-
-fn check(name: Str, rule: Rule, is_as_expected: Bool) {
-  Console.print("{name}: {rule.terms.size} terms")
-  if not is_as_expected { panic("that isn't the expected rule") }
 }
 
 fn main() {
@@ -53,9 +50,8 @@ fn main() {
   wide = rule_for(observations, :or_of_ands)
   check("a wide table", wide, wide.text() == "(v3 and not v70) or (v5 and v41 and v99)")
 
-  pairs = List.filled_by(500, n => "(a{n} and b{n})").join(" or ")
-  long = shortrule.simplify_formula(shortrule.parse_formula(pairs))
-  check("a thousand variables", long, long.text() == pairs and long.is_shortest)
+  long = shortrule.simplify_formula(shortrule.parse_formula(pairs(500)))
+  check("a thousand variables", long, long.text() == pairs(500) and long.is_shortest)
 
   deep = shortrule.simplify_formula(
     shortrule.parse_formula("a and not (".repeat(500) + "b" + ")".repeat(500))

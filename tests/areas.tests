@@ -2,14 +2,10 @@
 
 import random { Rng }
 import shortrule { Form, parse_formula, simplify_formula }
+import ../test/support/inputs { areas }
 
 test "a list of map areas comes back as it was written" {
-  areas = List.filled_by(200, n => {
-    (a, b) = (7919 * n % 10007, 31 * n * n % 10007)
-    "(x >= {a} and x < {a + 50} and y >= {b} and y < {b + 50})"
-  })
-
-  rule = simplify_formula(parse_formula(areas.join(" or ")), effort: 0)
+  rule = simplify_formula(parse_formula(areas(200)), effort: 0)
   expect rule.terms.map(term => term.size) == List.filled(200, 4)
 }
 
@@ -25,7 +21,7 @@ fn limits(edit rng: Rng, subject: Str, low: Int, high: Int, is_inside: Bool) -> 
 // subjects.
 fn drawn_areas(edit rng: Rng, count: Size, others: [Str], form: Form) -> Text {
   is_inside = form == :or_of_ands
-  var areas = List.filled_by(count, n => {
+  var texts = List.filled_by(count, n => {
     var parts = limits(edit rng, "x", 100 * n - 1000, 100 * n - 950, is_inside)
     for subject in others {
       low = rng.below(1_000_000)
@@ -36,15 +32,15 @@ fn drawn_areas(edit rng: Rng, count: Size, others: [Str], form: Form) -> Text {
     "({parts.join(if is_inside { " and " } else { " or " })})"
   })
 
-  rng.shuffle(edit areas)
-  areas.join(if is_inside { " or " } else { " and " })
+  rng.shuffle(edit texts)
+  texts.join(if is_inside { " or " } else { " and " })
 }
 
 test "drawn areas are quick, in any order and spelling, and inside another formula" {
   var rng = random.new(each(0..2))
   (form, others) = each((Form.or_of_ands, ["y", "z"][..1]), (Form.and_of_ors, ["y", "z"][..]))
-  areas = drawn_areas(edit rng, 150, others, form)
-  formula = parse_formula(each(copy areas, "({areas}) == true"))
+  text = drawn_areas(edit rng, 150, others, form)
+  formula = parse_formula(each(copy text, "({text}) == true"))
   rule = simplify_formula(formula, form: form, effort: 0)
   expect rule.terms.map(term => term.size) == List.filled(150, 2 + 2 * others.size)
 }
@@ -52,6 +48,6 @@ test "drawn areas are quick, in any order and spelling, and inside another formu
 // Cutting the outside into strips, beside, above and below each area, would take 3n + 1 terms.
 test "the other form of a list of areas is quick, and no longer than strips would be" {
   var rng = random.new(0)
-  areas = parse_formula(drawn_areas(edit rng, 100, ["y"], :or_of_ands))
-  expect simplify_formula(areas, form: :and_of_ors, effort: 0).terms.size <= 301
+  formula = parse_formula(drawn_areas(edit rng, 100, ["y"], :or_of_ands))
+  expect simplify_formula(formula, form: :and_of_ors, effort: 0).terms.size <= 301
 }

@@ -3,20 +3,17 @@
 
 import random { Rng }
 import shortrule {
-  Cell, Form, Formula, Outcome, Row, Rule, Table, parse_formula, simplify_formula, simplify_table,
+  Cell, Form, Formula, Outcome, Row, Table, parse_formula, simplify_formula, simplify_table,
 }
-
-fn length_of(rule: Rule) -> (Int, Int) { (rule.terms.size, rule.terms.sum(term => term.size)) }
+import ../test/support/checks { Length, length_of }
+import ../test/support/inputs { chain, switch }
 
 test "an if-else chain of 21 branches gets a term for each, and one for its end" {
-  var chain = "z"
-  for n in reverse 0..21 { chain = "not a{n} and s{n} or not s{n} and ({chain})" }
-  expect length_of(simplify_formula(parse_formula(chain), effort: 0)) == (22, 274)
+  expect length_of(simplify_formula(parse_formula(chain(21, _ => true)), effort: 0)) == (22, 274)
 }
 
 test "a switch of 20 parts is quick as an and-of-ors, with no effort" {
-  switch = List.filled_by(20, n => "f{n} and kind == {n}").join(" or ")
-  expect length_of(simplify_formula(parse_formula(switch), form: :and_of_ors, effort: 0))
+  expect length_of(simplify_formula(parse_formula(switch(20)), form: :and_of_ors, effort: 0))
     == (21, 78)
 }
 
@@ -35,23 +32,23 @@ fn either_way(edit rng: Rng, name: Text) -> Formula {
 }
 
 // In either form, a branch's term has its answer, its condition and all the earlier conditions.
-fn length_of_chain(branches: Size) -> (Int, Int) {
+fn length_of_chain(branches: Size) -> Length {
   (branches + 1, branches * (branches + 3) / 2 + branches + 1)
 }
 
 test "a chain is quick, however its branches are negated and ordered" (seed: u32, form: Form) {
-  var rng = random.new(seed), chain = Formula.variable("z")
+  var rng = random.new(seed), formula = Formula.variable("z")
   layout = each(Layout.all)
   branches = 30 + rng.below(10)
   for n in 0..branches {
     condition = either_way(edit rng, "s{n}")
     answer = either_way(edit rng, "a{n}")
     taken = joined(edit rng, layout, [answer, condition], is_and: true)
-    passed = joined(edit rng, layout, [:negation(condition), chain], is_and: true)
-    chain = joined(edit rng, layout, [taken, passed], is_and: false)
+    passed = joined(edit rng, layout, [:negation(condition), formula], is_and: true)
+    formula = joined(edit rng, layout, [taken, passed], is_and: false)
   }
 
-  rule = simplify_formula(chain, form: form, effort: [0, rng.below(1_000_000)][rng.below(2)])
+  rule = simplify_formula(formula, form: form, effort: [0, rng.below(1_000_000)][rng.below(2)])
   expect length_of(rule) == length_of_chain(branches)
 }
 
@@ -86,14 +83,13 @@ test "a switch is quick in the other form, however it's written" (seed: u32, for
     joined(edit rng, layout, [if is_negated { :negation(flag) } else { flag }, kind], is_and: is_or)
   })
 
-  switch = joined(edit rng, layout, parts, is_and: not is_or)
-  rule = simplify_formula(switch, form: form, effort: [0, rng.below(1_000_000)][rng.below(2)])
+  formula = joined(edit rng, layout, parts, is_and: not is_or)
+  rule = simplify_formula(formula, form: form, effort: [0, rng.below(1_000_000)][rng.below(2)])
   expect rule.terms.size == count + 1
 }
 
 test "a switch is quick if its default names each case again" {
-  cases = List.filled_by(150, n => "f{n} and kind == {n}").join(" or ")
   others = List.filled_by(150, n => "kind != {n}").join(" and ")
-  formula = parse_formula("{cases} or {others} and z")
+  formula = parse_formula("{switch(150)} or {others} and z")
   expect length_of(simplify_formula(formula, form: each(Form.all), effort: 0)) == (151, 451)
 }

@@ -2,9 +2,8 @@
 
 import random
 import shortrule { Cell, Row, Table, parse_formula, simplify_formula, simplify_table }
+import ../test/support/inputs { any_of }
 import ./shorthands { simplified }
-
-fn any_of(count: Size, term: fn(Size) -> Text) -> Text { List.filled_by(count, term).join(" or ") }
 
 test "a hundred bands join into one" {
   expect simplified(any_of(100, n => "x >= {n} and x < {n + 1}")) == "x >= 0 and x < 100"

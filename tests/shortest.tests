@@ -1,8 +1,10 @@
 // Compares rules with the shortest ones, as found by trying everything.
 
 import random
-import shortrule { Cell, Form, Outcome, Row, Rule, Table }
+import shortrule { Cell, Form, Outcome, Row, Table }
 import ../core/helpers { every_case, every_term, members_matching }
+import ../test/support/checks { Length, length_of }
+import ../test/support/inputs { pairs }
 
 // Bit n of `values` is the result of case number n, if bit n of `cares` is set.
 fn table_of(variable_count: Size, values: u64, cares: u64) -> Table {
@@ -15,11 +17,6 @@ fn table_of(variable_count: Size, values: u64, cares: u64) -> Table {
 
   Table { variables: List.filled_by(variable_count, v => "v{v}"), rows, otherwise: :dont_care }
 }
-
-// A rule's number of terms, and its number of literals.
-type Length = (Int, Int)
-
-fn length_of(rule: Rule) -> Length { (rule.terms.size, rule.terms.sum(term => term.size)) }
 
 // Each option is the cases that a valid term matches, and its size.
 fn shortest_cover(left: u64, options: [(u64, Int)], edit known: Map<u64, Length>) -> Length {
@@ -124,7 +121,6 @@ test "a cycle of terms, none of them essential, is cut to half" {
 }
 
 test "a formula with far too many cases to list gets its shortest rule" {
-  pairs = List.filled_by(50, n => "(a{n} and b{n})").join(" or ")
-  rule = shortrule.simplify_formula(shortrule.parse_formula("{pairs} or a7 and b7 and spare"))
-  expect rule.text() == pairs and rule.is_shortest and rule.irrelevant() == ["spare"]
+  rule = shortrule.simplify_formula(shortrule.parse_formula("{pairs(50)} or a7 and b7 and spare"))
+  expect rule.text() == pairs(50) and rule.is_shortest and rule.irrelevant() == ["spare"]
 }

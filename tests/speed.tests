@@ -3,6 +3,7 @@
 
 import random { Rng }
 import shortrule { Formula }
+import ../test/support/inputs { pairs }
 
 fn variables(prefix: Str, count: Size) -> List<Formula> {
   List.filled_by(count, n => Formula.variable("{prefix}{n}"))
@@ -26,8 +27,6 @@ test "two conditions with small diagrams are quickly found to exclude each other
   rule = shortrule.simplify_formula(:all_of([:any_of(bits), first, second]))
   expect rule.text() == "false"
 }
-
-fn pairs(count: Size) -> Text { List.filled_by(count, n => "(a{n} and b{n})").join(" or ") }
 
 test "a long or of pairs is quick with no effort too" {
   rule = shortrule.simplify_formula(shortrule.parse_formula(pairs(500)), effort: 0)

@@ -5,14 +5,9 @@ import random { Rng }
 import shortrule {
   Cell, Form, Literal, Outcome, Row, Table, parse_formula, simplify_formula, simplify_table,
 }
+import ../test/support/inputs { pairs }
 
-fn numbered(prefix: Str, count: Size) -> List<Text> {
-  List.filled_by(count, n => "{prefix}{n + 1}")
-}
-
-fn pairs(first: Str, second: Str, count: Size) -> Text {
-  List.filled_by(count, n => "({first}{n + 1} and {second}{n + 1})").join(" or ")
-}
+fn numbered(prefix: Str, count: Size) -> List<Text> { List.filled_by(count, n => "{prefix}{n}") }
 
 // Each row allows one role with one resource.
 fn permissions(count: Size) -> Table {
@@ -28,7 +23,7 @@ test "a table with all of its roles before its resources is quick" {
   for count in [20, 50] {
     source = permissions(count)
     rule = simplify_table(source)
-    expect rule.text() == pairs("role", "res", count) and rule.variables == source.variables
+    expect rule.text() == pairs(count, "role", "res") and rule.variables == source.variables
     expect rule.holds(rule.variables.map(name => name == "role3" or name == "res3"))
     expect not rule.holds(rule.variables.map(name => name == "role3" or name == "res4"))
   }
@@ -49,9 +44,9 @@ test "such a table's refusal shows its first bad case, in the order of its colum
 
 test "a formula that first names one half of each pair is quick" {
   for count in [20, 50] {
-    text = "({numbered("a", count).join(" or ")}) and ({pairs("a", "b", count)})"
+    text = "({numbered("a", count).join(" or ")}) and ({pairs(count)})"
     rule = simplify_formula(parse_formula(text))
-    expect rule.text() == pairs("a", "b", count)
+    expect rule.text() == pairs(count)
     expect rule.variables == numbered("a", count) + numbered("b", count)
   }
 }
@@ -120,7 +115,7 @@ test "a good order is kept when the guess is bad" {
 }
 
 test "a name that every term shares doesn't pull the pairs apart" {
-  terms = List.filled_by(30, n => "(admin or role{n + 1}) and res{n + 1}").join(" or ")
+  terms = List.filled_by(30, n => "(admin or role{n}) and res{n}").join(" or ")
   formula = parse_formula("({numbered("role", 30).join(" or ")} or admin) and ({terms})")
   expect simplify_formula(formula).terms.map(term => term.size) == List.filled(60, 2)
 }
