@@ -31,8 +31,6 @@ say that it doesn't matter: it never keeps a term or a variable in my rule, or g
     even where that case doesn't matter, or where only several terms together settle it.
 
 ## Other rules that a user would notice
-- A variable that's only in the `dont_care` formula is one of the rule's variables, and the rule may
-  use it.
 - If no case matters, an or-of-ands is `false` and an and-of-ors is `true`, since those have no terms.
 - Keywords are read in any case, so `TRUE` is a constant. Names are case-sensitive, so `a == NULL`
   and `a == null` are two variables, which always have the same answer.

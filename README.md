@@ -128,6 +128,45 @@ that it doesn't know are ignored. It fails with `:missing_value(subject)` or `:m
 if the terms use one that's missing, and with `:wrong_kind(subject)` if any subject is given a value
 that it can't hold. The error is for the first of those in the order of `rule.variables`.
 
+## Traps when you paste from code and back
+The package reads its own small language, and that doesn't always mean what yours does.
+
+**A name, `true` or `false` after `==` is a yes-or-no value, and not a constant to compare with.**
+- `status == ACTIVE` compares two yes-or-no variables, and gives
+  `(not status and not ACTIVE) or (status and ACTIVE)`. Write `status == "ACTIVE"`.
+- Python's `x == None` is read in the same way. Write `x == null`.
+- `flag == false` becomes `not flag`, which in JavaScript or Python is also true for a null. If
+  `flag` can be null, write `flag == "false"`, and take the quotes off when you paste the rule back.
+
+**A null check can be dropped, or stop guarding what follows it.** Check each one by hand before you
+paste a rule back.
+- `age != null and age < 18` gives `age < 18`, since here that's already false for a null. For a
+  null it's true in JavaScript, and an error in Python.
+- As an and-of-ors, `user != null and user.age > 18 or guest` gives
+  `(user != null or guest) and (user.age > 18 or guest)`. That reads `user.age` for a guest whose
+  `user` is null.
+
+**Simplifying a printed rule again can forget that a subject may be null.**
+`not (age < 18) or age == null` gives `not (age < 18)`, which is true for a null. That text no longer
+mentions null, so a second call gives `age >= 18`, which is false for one. Start from the original,
+or mention the null again with the `dont_care` formula `age == null and false`.
+
+**A version is read as a decimal.** `v >= 1.10 and v >= 1.9` gives `v >= 1.9`, which lets version
+1.9 in. Give every minor version the same number of digits, as in `1.09`.
+
+**A row that no values can give is dropped without a word.** This table's columns were swapped by
+mistake, and nobody is at least 65 but under 18, so it gives `false`.
+
+```
+age >= 65  age >= 18 | r
+1          0         | 1
+else                 | 0
+```
+
+**A rule can rest on a variable that's only in `dont_care`.** `a and b`, with the `dont_care` formula
+`c != (a and b)`, gives `c`, and lists `a` and `b` as irrelevant. So only name variables there that
+your code can read.
+
 ## How short, and how fast
 The package merges cases into the broadest valid terms, takes the essential ones, and searches for
 the cheapest set that covers the rest. Each stage stops after about `effort` steps, and
