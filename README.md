@@ -1,18 +1,28 @@
 # shortrule
-Turns a truth table or a tangled condition into a small equivalent rule, and uses the cases that
-never occur to simplify it further.
+Conditions grow by patches until nobody can read them. This package for Stet programs turns a
+tangled condition or a truth table into a small rule that gives the same answers. You can tell it
+which cases never occur, and it uses those to shorten the rule further. It also lists the variables
+that turned out to be irrelevant.
 
-Add it to your program with `stet add PATH/TO/THIS/FOLDER local/shortrule`. Then:
+The rule is proved to agree with your input, and to have no term or variable to spare. Reading and
+printing text are only tested. [What's proved](#whats-proved) has the details. If you're going to
+paste a rule into code, read [the traps](#traps-when-you-paste-from-code-and-back) first.
 
-```stet
+## Getting started
+Run these commands in an empty folder. In the second, put the path of the folder that has this file.
+
+```sh
+stet new . tool empty --name rules
+stet add PATH/TO/SHORTRULE local/shortrule
+cat > src/main.stet <<'END'
 import local/shortrule
 
 fn main() {
   formula = shortrule.parse_formula("member and big or member and not big and not abroad or big")
   never_happens = shortrule.parse_formula("member and abroad")
   rule = shortrule.simplify_formula(formula, dont_care: never_happens)
-  Console.print("{rule}")                      // member or big
-  Console.print(rule.irrelevant().join(", "))  // abroad
+  Console.print("Free shipping: {rule}")
+  Console.print("Irrelevant: {rule.irrelevant().join(", ")}")
 
   alarms = shortrule.parse_table("""
     armed door_open motion | alarm
@@ -23,9 +33,20 @@ fn main() {
     """)
 
   alarm = shortrule.simplify_table(alarms, form: :and_of_ors)
-  Console.print("{alarm}")                              // armed and (door_open or motion)
-  Console.print("{alarm.holds([true, false, false])}")  // false
+  Console.print("Alarm: {alarm}")
+  Console.print("Armed, with nothing happening: {alarm.holds([true, false, false])}")
 }
+END
+stet run
+```
+
+The last command prints this:
+
+```
+Free shipping: member or big
+Irrelevant: abroad
+Alarm: armed and (door_open or motion)
+Armed, with nothing happening: false
 ```
 
 demo/main.stet is another program to start from.
@@ -44,12 +65,11 @@ demo/main.stet is another program to start from.
 | `rule.irrelevant()` | Returns the variables that it doesn't use, all of which can be ignored together. |
 | `rule.is_shortest` | True if the search showed that no rule of this form, made of the same variables, has fewer terms, or as many terms and fewer variables in them. |
 
-`form` is `:or_of_ands`, which is the default, or `:and_of_ors`.
+`form` is `:or_of_ands`, which is the default, or `:and_of_ors`. A *term* is one of the parts that
+the outer operator joins, so `a or (b and c)` has two. A *case* is an answer for each variable.
+[How short a rule is](#how-short-a-rule-is) explains `effort`.
 
-An `effort` that you give is used as given. If you give none, it's 1,000 times the size of your
-input, and at least `default_effort`, which is 100,000,000. A table's size is its cells before the
-bar that aren't dashes. A formula's is the names written in it and in `dont_care`, with repeats.
-
+## Formulas and tables
 **Formulas** have names, `true`, `false`, parentheses up to 500 deep, and these operators, from the
 tightest: `not` or `!`; `==` and `!=`; `and` or `&&`; `or` or `||`; and `->` for "implies". A name
 is a word such as `user.is_admin`, a comparison such as `age > 18`, or any text in backticks, such
@@ -67,6 +87,9 @@ stands, since `- - - | -` could be meant as an underline. Remove the line, or en
 `else | -`. A `Table` that you build may have such a row.
 
 ## Comparisons
+A variable can be a comparison, such as `age >= 18`. The package knows how the comparisons of one
+subject relate, and can answer for real values.
+
 ```stet
 import local/shortrule
 
@@ -167,12 +190,16 @@ else                 | 0
 `c != (a and b)`, gives `c`, and lists `a` and `b` as irrelevant. So only name variables there that
 your code can read.
 
-## How short, and how fast
+## How short a rule is
 The package merges cases into the broadest valid terms, takes the essential ones, and searches for
-the cheapest set that covers the rest. Each stage stops after about `effort` steps, and
-`default_effort` takes a fraction of a second. If one is cut short, the rule is still right and has nothing to
-spare, but `is_shortest` may be false. Such a rule can be far from the shortest, and more effort may
-find a shorter one.
+the cheapest set that covers the rest. Each stage stops after about `effort` steps. If one is cut
+short, the rule is still right and has nothing to spare, but `is_shortest` may be false. Such a rule
+can be far from the shortest, and more effort may find a shorter one.
+
+An `effort` that you give is used as given. If you give none, it's 1,000 times the size of your
+input, and at least `default_effort`, which is 100,000,000 steps and takes a fraction of a second. A
+table's size is its cells before the bar that aren't dashes. A formula's is the names written in it
+and in `dont_care`, with repeats.
 
 If the input is already a list of terms in the form that you ask for, the rule is never longer, at
 any effort. It has fewer terms, or as many terms and no more variables in them. For an or-of-ands,
@@ -184,49 +211,48 @@ these inputs count:
 
 For an and-of-ors, swap "and" with "or", and true with false.
 
-| Input | Time in one trial | Known to be shortest |
+## How long it takes
+A condition or a table that a person wrote usually takes well under a second. These larger ones were
+each timed once, in a program made by `stet build`, since `stet run` doesn't optimize.
+
+| Input | Time and memory | Known to be shortest |
 |-|-|-|
 | A random table of 8 variables | 2 ms | yes |
 | A random table of 12 variables | 0.2 s | no |
 | A random table of 16 variables (65,536 rows) | 5 s | no |
-| A random table of 20 variables (a million rows) | 155 s, and 7.8 GB | no |
-| The same, with `effort: default_effort` | 23 s, and 3.6 GB | no |
+| A random table of 20 variables (a million rows) | 155 s and 7.8 GB | no |
+| The same, with `effort: default_effort` | 23 s and 3.6 GB | no |
 | 2,000 rows of 100 variables, which follow a rule of three terms | 0.8 s | no, though it finds that rule |
-| 20,000 such rows | 10 s, and 1.6 GB | no, though it finds that rule |
-| 50 role columns and then 50 resource columns, with a row for each of 50 pairs | 5 ms | yes |
+| 20,000 such rows | 10 s and 1.6 GB | no, though it finds that rule |
 | An or of 500 pairs (1,000 variables) | 0.3 s | yes |
-| An or of 2,000 pairs | 5 s, and 1.8 GB | no, though it finds that rule |
-| An or of 100 bands of one number, or of 200 codes | 0.2 s | the codes are |
-| An or of 2,000 codes of one subject | 10 s, and 1 GB | no, though it finds that rule |
-| An if-else chain of 40 branches, or of 300 | 0.4 s, or 1 s | no, though it finds the shortest |
+| An or of 2,000 pairs | 5 s and 1.8 GB | no, though it finds that rule |
+| An or of 200 codes of one subject | 0.2 s | yes |
+| An or of 2,000 such codes | 10 s and 1 GB | no, though it finds that rule |
+| An if-else chain of 300 branches | 1 s | no, though it finds the shortest |
 | A switch of 200 cases on one subject, as an and-of-ors | 1 s | no |
 | An or of 200 map areas, each a range of `x` and a range of `y` | 2 s | no, though it finds that rule |
-| The same, as an and-of-ors (600 terms) | 5 s | no |
-| An or of 400 such areas | 9 s, and 1 GB | no, though it finds that rule |
+| An or of 400 such areas | 9 s and 1 GB | no, though it finds that rule |
 
-`effort` only limits the search, so run untrusted input under limits of your own.
-- The answer can be huge. "An odd number of these 30" needs 2^29 terms.
-- Cases are kept in a decision diagram, which is only small if variables that belong together are
-  near each other in it. Two orders take turns until one has built it: yours, and one that brings
-  together the variables of each row or part of a formula, starting with small ones whose variables
-  are rare. If a subject has several comparisons, a third order keeps those together, and sorts
-  them by number if more than 32 are limits such as `x < 5`. Your own order is still the one in
-  `variables`, `holds` and errors.
-- So an input can still be slow if each of its variables belongs with several others, in a web that
-  no order untangles. A table in which each of 30 yes-or-no roles has 4 of 30 resources, chosen at
-  random, takes over 15 s and gigabytes.
-- **Comparisons of one subject tie their terms together, even if none is written twice,** since the
-  answer to one can settle another. So limits that are spread over many subjects make such a web. An
-  or of 40 terms, each with limits on three of 20 subjects, takes 17 s and 3.3 GB, and under 0.1 s
-  with plain names in place of its comparisons. Term i, from 0 to 39, is `s{i % 20} > {i} and
-  s{(3 * i + i / 20 + 5) % 20} < {100 - i} and s{(7 * i + 3 * (i / 20) + 11) % 20} > {50 + i}`.
-- Checking a rule can take a pass over that diagram for each of its literals, so with thousands of
-  variables, time and memory can grow with the square of their number. So can the work of finding
-  which answers to comparisons are possible. With hundreds of ranges on two or more subjects, time
-  can grow with the cube, above all in the form that they weren't written in. 400 areas as an
-  and-of-ors take over 25 s and gigabytes.
-- Each variable takes stack space, and so does each level of a `Formula` that you build yourself. A
-  native program handles 100,000 of either, but 200,000 variables or a million levels can panic.
+`effort` only limits the search, so run untrusted input under limits of your own. Four kinds of
+input can be slow at any effort.
+
+- **The rule is huge.** "An odd number of these 30" needs 2^29 terms.
+- **There are thousands of variables.** Time and memory can grow with the square of their number, so
+  a plain or of 5,000 names takes about 20 s and 4 GB.
+- **The variables are tied together in a web.** Cases are kept in a decision diagram, which is only
+  small if variables that belong together are near each other in it. The package looks for such an
+  order, but there may be none. A table in which each of 30 yes-or-no roles has 4 of 30 resources,
+  chosen at random, takes over 15 s and gigabytes. Comparisons of one subject tie their terms
+  together too, even if none is written twice. So an or of 40 terms, each with limits on three of 20
+  subjects, takes 17 s and 3.3 GB, where plain names take under 0.1 s. A decision tree with 255
+  limits on 30 subjects takes over a minute.
+- **There are hundreds of ranges on two or more subjects.** Time can grow with the cube of their
+  number, above all in the form that they weren't written in. As an and-of-ors, 200 map areas take
+  5 s, and 400 take over 25 s and gigabytes.
+
+Each variable also takes stack space, and so does each level of a `Formula` that you build yourself.
+A native program's stack has room for 100,000 of either, but 200,000 variables or a million levels
+can panic. That's only about the stack, and time or memory usually runs out much sooner.
 
 ## What's proved
 For every `Formula` and `Table`, in both forms and with any effort, if the call comes to an end
@@ -264,40 +290,48 @@ The proofs have these limits:
   `age != null and age < 18` loses its null check.
 - They rely on the claims of Stet's own libraries.
 
-These are only tested:
-- What text means. Drawn formulas, in every spelling and with tokens out of place, are compared with
-  a separate, slow reading of the operators above. Drawn tables are written out and read back, and
-  rows with words lost, repeated or moved are compared with a reading of each line by itself.
-  Lines of dashes and other strokes are put into drawn tables, and mustn't change them. Errors'
-  places and messages rest on examples.
-- Which comparison a name reads as, and what it answers for a value, including how numbers are
-  ordered and which values are of one kind. Those rest on examples, on drawn numbers, and on drawn
-  formulas and tables that are compared with a slow model, which tries a grid of values.
-- Printing. Drawn rules and names are read back, and errors rest on examples. The text of drawn
-  rules with comparisons is tried on the grid of values, and its operators are compared with the
-  slow model's, also where a null or a text is settled. Large rules with nulls and texts have to
-  print in less time than it took to find them.
-- That the search finishes, so that `is_shortest` is ever true. It does on every table of three
-  variables, random ones of five and six, and formulas of fifteen in three parts, all of which are
-  also compared with an exhaustive search.
-- How much shorter than its input a rule is when `is_shortest` is false, on a few large inputs. With
-  no effort given, the rules behind tables of up to 20,000 observations are found.
-- The effort for a call that gives none, on examples, and that a repeated call gives the same rule,
-  on drawn formulas. The package reads no clock and draws no random numbers.
-- That a refusal shows the first bad case, and that the diagram's order doesn't change which that
-  is, on drawn tables.
-- Time and memory. Drawn inputs limit the steps that it takes to combine two sets of cases, to merge
-  cases within an effort, and to check a rule. Drawn terms over shuffled variables, if-else chains,
-  switches and lists of areas have to finish within a test's time limit.
-- That the other calls end and don't panic. Indexes and sums that aren't proved safe are checked at
-  run time.
+## What's only tested
+Most of these are tested on examples, and on drawn inputs that are compared with a separate, slow
+model.
+- **What a formula's or a table's text means** is tested in every spelling, and with words lost,
+  repeated or out of place. The places and messages of errors are only tested on examples.
+- **What a comparison means** is tested on a grid of values. That covers which comparison a name
+  reads as, how numbers are ordered, and which values are of one kind.
+- **A printed rule** is read back and compared with the rule, and so is each `not` that it keeps.
+- **That the search ever finishes,** so that `is_shortest` is true, is tested against an exhaustive
+  search. It finishes on every table of three variables, and on random ones of five and six.
+- **How short a rule is when the search doesn't finish** is tested on a few large inputs.
+- **That a call gives the same rule each time,** and which effort it gets by default, are tested on
+  small inputs. The package reads no clock and draws no random numbers.
+- **That a refusal shows the first bad case** is tested on drawn tables.
+- **Time** is tested by limits on the steps or seconds that large inputs take. Memory was only
+  measured by hand.
+- **That calls end and don't panic** is tested too, and is proved only for `holds`. Indexes and sums
+  that aren't proved safe are checked at run time.
 
 `holds` checks on every call that it has the right number of values, and panics if it doesn't.
 
-## Where things are
-shortrule.stet is the interface, and has the claims about its calls. search/ proposes terms, and
-proves that a search which finishes has overlooked nothing shorter. core/tighten.stet then makes
-those terms right, and gets any that are missing from search/seed.stet or search/fallback.stet.
-core/subjects.stet finds the possible cases, and core/asking.stet turns real values into a case.
-search/ordering.stet chooses the diagram's order, and syntax/ reads and writes text. Lemmas are in
-core/proofs/ and search/proofs/.
+## Working on the package
+A change has to pass `stet prove --thorough` and then `stet test --thorough --scripts`. NOTES.md has
+the rules that must always hold, and the finer points of the text formats.
+
+shortrule.stet is the interface, and has the claims about its calls. A call goes through these steps.
+1. syntax/ reads the text.
+2. core/formula/ or core/truth_table.stet turns the input into sets of cases, within those that
+   core/subjects.stet finds possible.
+3. core/pipeline.stet repeats that with each order that search/ordering.stet chooses, until the sets
+   fit in a diagram.
+4. search/propose.stet proposes terms, and proves that a search which finishes has overlooked nothing
+   shorter.
+5. core/tighten.stet makes those terms right, with nothing to spare. It gets any that are missing
+   from search/seed.stet, search/fallback.stet or the input's own terms.
+6. syntax/ prints the rule, or core/asking.stet turns real values into a case for it.
+
+The longer lemmas are in core/proofs/ and search/proofs/. The tests are in four places.
+
+| Place | What it's for | How to run it |
+|-|-|-|
+| x.tests, beside x.stet | These test one module, and can see its private parts. | `stet test` |
+| tests/ | These call the package as a user would, on examples and against slow models. | `stet test` |
+| test/ | These scripts are built programs, which check large inputs and their times. test/support/ has the inputs and checks that they share with tests/. | `stet test --scripts` |
+| slow/ | This script is too slow for every change, and needs a quiet machine. | By hand, as its first lines say |
