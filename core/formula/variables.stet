@@ -29,6 +29,8 @@ fn add_names(formula: Formula, edit names: List<Text>) {
     :same(left, right) => {
       add_names(left, edit names)
       add_names(right, edit names)
+
+      // Adding one side's names and then the other's is the same as adding them all.
       proof additions_join(old names, names_in(left), names_in(right))
     }
   }

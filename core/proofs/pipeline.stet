@@ -14,6 +14,8 @@ proof fn levels_ask_the_same(prepared: Prepared) {
     }
   } by {
     only_values_count(diagram, goal.wanted, by_level, order.by_level(case))
+
+    // The same goes for the unwanted cases.
     only_values_count(diagram, goal.unwanted, by_level, order.by_level(case))
   }
 }
